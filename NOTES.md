@@ -1,0 +1,16 @@
+# Notes
+
+## Open questions about the spec
+- **Who declares a period final, and how long is it?** A period is a UTC day, and the team declares it. Nothing becomes final by itself, because that can't be undone.
+- **How long is the inactivity that ends a visit?** More than 30 minutes. It isn't a setting, since the saved visits depend on it.
+- **Are two steps with the same time in order?** Yes. Nothing shows that they weren't, and a coarse clock would otherwise lose real progress.
+- **Which period has a visit that crosses midnight?** The day that it began. Once that day is final, an event that would extend the visit is a late arrival, even if its own day is still open.
+
+## Rules that must always hold
+1. No step ever shows more visits than the step before it.
+2. Steps taken out of order don't count as progress, and steps taken in order always do.
+3. Once a day is declared final, its figures never change.
+4. An event that comes too late for the figures is tallied separately, and only once.
+5. Until a day is final, it makes no difference in what order events arrive, or how often. An event that bridges two visits makes them one.
+6. What the server has confirmed is never lost, and a batch is saved whole or not at all.
+7. Only the team can define steps or declare a day final.
