@@ -1,0 +1,33 @@
+// The saved data, and the rules that every change to it has to follow.
+import server/saved_state
+import server/store
+import ./funnels { Funnel }
+import ./names { FunnelName }
+import ./rejection { Rejection }
+
+const max_funnels = 1_000
+
+pub type State { pub readonly funnels: store.Table<FunnelName, Funnel> = store.Table() }
+
+pub State is store.Tables
+
+pub const database = saved_state.Database<State>.new()
+
+pub State is saved_state.Stored {
+  // This runs after every change, and nothing is saved if a rule is broken.
+  fn rules(before: State, after: State, edit tx: saved_state.Tx) {
+    funnels_are_fixed = after.funnels.all_old_rows(before.funnels, _ => false)
+    tx.guard_rule("a funnel is never changed or removed", funnels_are_fixed)
+  }
+}
+
+// Repeating a definition is allowed, so that a client that got no reply can try again.
+pub fn State.define(edit self, name: FunnelName, funnel: Funnel) {
+  if @funnels.get(name) is some(existing) {
+    if existing != funnel { fail Rejection.exists }
+    return
+  }
+
+  if @funnels.size() >= max_funnels { fail Rejection.full }
+  @funnels.insert(name, funnel)
+}
