@@ -1,6 +1,6 @@
 // These tests run the real main on a simulated network, disk and clock.
 import tasks
-import server/scenarios { power_loss, start, write_bytes }
+import server/scenarios { close, power_loss, start, write_bytes }
 
 with scenarios
 
@@ -12,6 +12,10 @@ fn with_server(scenario: fn()) {
 // there wasn't one.
 fn send(connection: Str, request: Str) -> Text {
   write_bytes(connection, "{request}\n", 10s).bytes().utf8_lossy().trim_end()
+}
+
+fn send_events(connection: Str, events: [Str]) -> Text {
+  send(connection, "EVENTS {events.size}\n{events.join("\n")}")
 }
 
 test "a funnel keeps its steps, even through a power failure" {
@@ -47,6 +51,44 @@ test "a line that's too long closes the connection" {
   with_server(() => {
     reply = write_bytes("team", "DEFINE {"f".repeat(5_000)} a\n", 1s)
     expect reply.bytes() == "ERR long\n"
+    expect reply.is_closed()
+  })
+}
+
+test "an event that's sent again is recognized, even after a power failure" {
+  with_server(() => {
+    event = "ann 2020-03-01T10:00:00.000001Z land"
+    expect send_events("app", [event, event]) == "OK accepted=1 repeated=1"
+
+    power_loss()
+    start([])
+    expect send_events("after", [event, "ann 2020-03-01T10:00:00.000002Z land"])
+      == "OK accepted=1 repeated=1"
+  })
+}
+
+test "a batch with a bad event saves nothing, and none of its lines runs as a command" {
+  with_server(() => {
+    good = "ann 2020-03-01T10:00:00Z land"
+    expect send_events("app", [good, "ann noon form", "DEFINE f a"]) == "ERR time event=2"
+    expect send_events("app", [good]) == "OK accepted=1 repeated=0"
+    expect send("app", "FUNNELS") == "OK 0"
+  })
+}
+
+test "a batch that's cut off saves nothing" {
+  with_server(() => {
+    event = "ann 2020-03-01T10:00:00Z land"
+    expect write_bytes("app", "EVENTS 2\n{event}\nann 2020-03-01T10:01:00Z fo", 1s).bytes() == ""
+    close("app")
+    expect send_events("app", [event]) == "OK accepted=1 repeated=0"
+  })
+}
+
+test "a batch with no valid size closes the connection" {
+  with_server(() => {
+    reply = write_bytes("app", "EVENTS 1001\nFUNNELS\n", 1s)
+    expect reply.bytes() == "ERR batch\n"
     expect reply.is_closed()
   })
 }

@@ -1,5 +1,6 @@
 // The words that clients choose. Each is checked once, where it's read.
 
+pub type Visitor = Text where is_word(it)  // a random token
 pub type FunnelName = Text where is_word(it)
 pub type EventName = Text where is_word(it)
 

@@ -1,20 +1,44 @@
 // Parses what clients send. README.md lists the commands.
+import time
 import ./funnels { Funnel, Steps }
-import ./names { EventName, FunnelName }
+import ./names { EventName, FunnelName, Visitor }
 import ./rejection { Rejection }
+import ./visits { Event }
 
-pub type Request = define(name: FunnelName, funnel: Funnel) | list_funnels
+// A batch is saved in one change, which other writers wait for.
+pub type BatchSize = Int where 1 <= it <= 1_000
+
+pub type Request =
+  | events(count: BatchSize)  // That many lines follow, each with an event.
+  | define(name: FunnelName, funnel: Funnel)
+  | list_funnels
+
+// Why a batch was rejected. Its events count from 1.
+pub data BadEvent { reason: Rejection, number: Int }
 
 pub fn parse_request(line: [u8]) -> Request {
   text = line.utf8() else fail Rejection.unknown
   words = text.words().list()
   match words[..] {
+    ["EVENTS", count] => :events(parse_batch_size(count) else fail Rejection.batch)
+    ["EVENTS", ..] => fail Rejection.batch
     ["DEFINE", name, ..] => :define(parse_funnel_name(name), parse_funnel(words[2..]))
     ["FUNNELS"] => :list_funnels
     ["DEFINE" | "FUNNELS", ..] => fail Rejection.args
     else => fail Rejection.unknown
   }
 }
+
+pub fn parse_event(line: [u8]) -> Event {
+  [visitor, at, name] = line.utf8_lossy().words().list() else fail Rejection.args
+  Event {
+    visitor: Visitor.of(visitor) else fail Rejection.name,
+    at: time.parse(at) else fail Rejection.time,
+    name: parse_event_name(name),
+  }
+}
+
+fn parse_batch_size(word: Str) -> BatchSize? { BatchSize.of(try word.parse_digits(10)) }
 
 fn parse_funnel(words: [Str]) -> Funnel {
   names = words.map(word => parse_event_name(word))

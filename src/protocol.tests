@@ -12,3 +12,16 @@ expect parse_request("DEFINE {"f".repeat(65)} a") fails :name
 expect parse_request("DEFINE") fails :args
 expect parse_request("FUNNELS f") fails :args
 expect parse_request("") fails :unknown
+
+expect parse_request("EVENTS 1000") == :events(1_000)
+
+expect parse_request(
+  each("EVENTS", "EVENTS 0", "EVENTS 1001", "EVENTS -1", "EVENTS 1 2")
+) fails :batch
+
+expect parse_event("ann 1970-01-01T01:00:01.5+01:00 land")
+  == Event { visitor: "ann", at: Moment.from_ms(1_500), name: "land" }
+
+expect parse_event("ann 1700000000 land") fails :time
+expect parse_event("é 2026-03-01T10:00:00Z land") fails :name
+expect parse_event("ann 2026-03-01T10:00:00Z") fails :args

@@ -1,8 +1,14 @@
 // Why a request was rejected. The client gets "ERR" and the case's name, and nothing has changed.
 pub type Rejection =
   | unknown  // The line isn't a command.
-  | args     // The command has the wrong number of arguments.
-  | name     // A name is too long, or isn't printable ASCII.
+  | args     // The command or an event has the wrong number of words.
+  | batch    // EVENTS isn't followed by a number from 1 to 1,000.
+  | name     // A name or a visitor's token is too long, or isn't printable ASCII.
+  | time     // An event's time isn't in RFC 3339.
   | steps    // A funnel has no steps, has too many, or has one twice.
   | exists   // A funnel with other steps already has that name.
   | full     // There's no room for another funnel.
+
+// After these, there's no telling where the next request starts, or whether the client speaks this
+// protocol at all.
+pub fn Rejection.closes_connection(self) -> Bool { self is :unknown | :batch }

@@ -2,12 +2,16 @@
 import server/saved_state
 import server/store
 import ./funnels { Funnel }
+import ./history { History }
 import ./names { FunnelName }
 import ./rejection { Rejection }
 
 const max_funnels = 1_000
 
-pub type State { pub readonly funnels: store.Table<FunnelName, Funnel> = store.Table() }
+pub type State {
+  pub readonly funnels: store.Table<FunnelName, Funnel> = store.Table(),
+  pub history: History = History(),
+}
 
 pub State is store.Tables
 

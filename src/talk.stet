@@ -4,27 +4,30 @@ import error
 import net
 import server/listener
 import server/rules
-import ./protocol { Request }
+import ./protocol { BadEvent, BatchSize, Request }
 import ./rejection { Rejection }
 import ./replies
 import ./state { database }
+import ./visits { Event }
 
 const max_line_size = 4_096
 
 pub const options: listener.Options = listener.Options {
   request_read_timeout: 60s,
   shutdown_timeout: 4s,
+  memory_per_connection: 256 << 10,  // a full batch
 }
 
 pub fn handle_connection(edit connection: listener.Connection) {
   loop {
     connection.mark_idle()  // A shutdown doesn't wait for a connection that is between requests.
-    line = connection.read_line(max_line_size)
-    reply = respond(protocol.parse_request(line)) catch e {
+    reply = respond(edit connection) catch e {
       match e {
-        // The client may be speaking another protocol, so its later lines mustn't run as commands.
-        Rejection(:unknown) => return connection.send("ERR unknown\n")
+        listener.EndReason(reason) => fail reason
+        Rejection(reason) if reason.closes_connection() =>
+          return connection.send("ERR {reason.name}\n")
         Rejection(reason) => "ERR {reason.name}"
+        BadEvent(bad) => "ERR {bad.reason.name} event={bad.number}"
         error.Error(failure) => {
           Log.line("can't use the store: {failure}")
           "ERR down"
@@ -36,14 +39,39 @@ pub fn handle_connection(edit connection: listener.Connection) {
   }
 }
 
-fn respond(request: Request) -> Text {
-  match request {
+// Reads a request and carries it out.
+fn respond(edit connection: listener.Connection) -> Text {
+  match protocol.parse_request(connection.read_line(max_line_size)) {
+    :events(count) => {
+      events = read_batch(edit connection, count)
+      arrivals = database.change(
+        rules.no_caller(),
+        (state, _) => events.map(event => state.history.record(event)),
+      )
+      replies.receipt(arrivals)
+    }
     :define(name, funnel) => {
       database.change(rules.no_caller(), (state, _) => state.define(name, funnel))
       "OK"
     }
     :list_funnels => replies.funnels(database.state())
   }
+}
+
+fn read_batch(edit connection: listener.Connection, count: BatchSize) -> List<Event> {
+  var events = List<Event>()
+  for number in 1..=count {
+    line = connection.read_line(max_line_size)
+    event = protocol.parse_event(line) catch reason {
+      // The rest of the batch mustn't be taken for commands.
+      for _ in number..count { connection.skip_line() }
+      fail BadEvent { reason, number }
+    }
+
+    events.push(event)
+  }
+
+  events
 }
 
 pub fn send_goodbye(socket: net.Conn, reason: listener.EndReason) {
