@@ -1,0 +1,52 @@
+// Adds up how far a period's visits got through one funnel.
+
+pub type Tally {
+  pub readonly visits: Int,
+  pub readonly reached: List<Int>,  // the number of visits for each step
+  // For each step after the first, how long each visit took to get there from the one before.
+  delays: List<List<Duration>>,
+}
+  // **Narrowing.** No step shows more visits than the step before it, or than there are in all.
+  claim every step in 1..@reached.size { @reached[step] <= @reached[step - 1] }
+  claim every count in @reached { 0 <= count <= @visits }
+  claim @visits >= 0 and @delays.size == @reached.size
+
+pub fn Tally.new(step_count: Size) -> Tally {
+  claim result.visits == 0 and result.reached.size == step_count
+
+  Tally {
+    visits: 0,
+    reached: List.filled(step_count, 0),
+    delays: List.filled(step_count, List<Duration>()),
+  }
+}
+
+// Counts a visit that reached its steps at these times.
+pub fn Tally.add(edit self, times: [Moment]) {
+  require times.size <= @reached.size
+
+  // It counts once at each step that it reached, and at no other.
+  claim @visits == old @visits + 1 and @reached.size == old @reached.size
+  claim every step in 0..@reached.size {
+    @reached[step] == (old @reached)[step] + Int(step < times.size)
+  }
+
+  @visits += 1
+  for step in 0..times.size { @reached[step] += 1 }
+  for step in 1..times.size { @delays[step].push(times[step] - times[step - 1]) }
+}
+
+// Returns none for the first step, and for one that no visit reached.
+pub fn Tally.typical_delay(self, step: Size) -> Duration? { median(@delays[step]) }
+
+// With an even number of delays, it's the shorter of the middle two.
+fn median(delays: [Duration]) -> Duration? {
+  claim (result is none) == delays.is_empty()
+  claim if result is some(middle) {
+    2 * delays.count(delay => delay < middle) < delays.size
+      and 2 * delays.count(delay => delay > middle) <= delays.size
+  }
+
+  if delays.is_empty() { return none }
+  delays.sorted()[(delays.size - 1) / 2]
+}
