@@ -1,18 +1,25 @@
 // The events that have arrived, and the visits that they form. These tables keep growing, so
 // they're on disk.
+import time { Date }
 import server/store
 import ./names { EventName, Visitor }
+import ./periods { Period }
 import ./visits { Event, Visit }
 
 // An event is nothing but its key, so one that's sent again is recognized.
 data Seen {}
 
+type VisitKey = (Visitor, Moment)  // who made the visit, and when it started
 data VisitRow { end: Moment }
+data VisitIndexes { day: store.Index<Date> }
+
+VisitIndexes is store.Indexes<VisitKey, VisitRow> {
+  fn add_keys(edit self, key: VisitKey, _row: VisitRow) { @day.add(time.date(key.1)) }
+}
 
 pub type History {
   events: store.Table<(Visitor, Moment, EventName), Seen, store.OnDisk> = store.Table(),
-  // A visit's key has its start.
-  visits: store.Table<(Visitor, Moment), VisitRow, store.OnDisk> = store.Table(),
+  visits: store.Table<VisitKey, VisitRow, store.OnDisk, VisitIndexes> = store.Table(),
 }
 
 pub History is store.Tables
@@ -48,4 +55,13 @@ fn History.visits_reaching(self, visitor: Visitor, at: Moment) -> List<Visit> {
   }
 
   reaching
+}
+
+// Passes `read` the events of each visit that started in the period.
+pub fn History.each_visit(self, period: Period, read: fn([Event])) {
+  for visit in @visits.all_by(it => it.day).from(period.first).through(period.last) {
+    (visitor, start) = visit.key()
+    keys = @events.all().from((visitor, start)).through((visitor, visit.value().end)).keys()
+    read(keys.map(((_, at, name)) => Event { visitor, at, name }))
+  }
 }

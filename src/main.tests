@@ -92,3 +92,42 @@ test "a batch with no valid size closes the connection" {
     expect reply.is_closed()
   })
 }
+
+test "a late event joins two visits, and the figures follow" {
+  with_server(() => {
+    expect send("team", "DEFINE signup land form done") == "OK"
+    _ = send_events("app", ["ann 2020-03-01T10:50:00Z done", "ann 2020-03-01T10:00:00Z land"])
+    expect send("team", "REPORT signup 2020-03-01")
+      == "OK 3 visits=2\nland visits=1\nform visits=0\ndone visits=0"
+
+    _ = send_events("app", ["ann 2020-03-01T10:20:00Z form"])
+    expect send("team", "REPORT signup 2020-03-01") == """
+      OK 3 visits=1
+      land visits=1
+      form visits=1 median_ms=1200000
+      done visits=1 median_ms=1800000
+      """
+    expect send("team", "REPORT other 2020-03-01") == "ERR missing"
+  })
+}
+
+test "a visit counts on the day that it starts, even in a funnel that's defined afterward" {
+  with_server(() => {
+    _ = send_events("app", ["ann 2020-03-02T00:00:00Z done", "bob 2020-03-02T00:00:00Z land"])
+    _ = send_events("app", ["ann 2020-03-01T23:59:59Z land"])
+    expect send("team", "DEFINE f land done") == "OK"
+    expect send("team", "REPORT f 2020-03-01")
+      == "OK 2 visits=1\nland visits=1\ndone visits=1 median_ms=1000"
+    expect send("team", "REPORT f 2020-03-02") == "OK 2 visits=1\nland visits=1\ndone visits=0"
+    expect send("team", "REPORT f 2020-03-01 2020-03-02")
+      == "OK 2 visits=2\nland visits=2\ndone visits=1 median_ms=1000"
+  })
+}
+
+test "the earliest and latest times that can be written are counted" {
+  with_server(() => {
+    _ = send_events("app", ["ann 0000-01-01T00:00:00Z a", "ann 9999-12-31T23:59:59.999999Z a"])
+    expect send("team", "DEFINE f a") == "OK"
+    expect send("team", "REPORT f 0000-01-01 9999-12-31") == "OK 1 visits=2\na visits=2"
+  })
+}

@@ -1,7 +1,8 @@
 // Parses what clients send. README.md lists the commands.
-import time
+import time { Date }
 import ./funnels { Funnel, Steps }
 import ./names { EventName, FunnelName, Visitor }
+import ./periods { Period }
 import ./rejection { Rejection }
 import ./visits { Event }
 
@@ -12,6 +13,7 @@ pub type Request =
   | events(count: BatchSize)  // That many lines follow, each with an event.
   | define(name: FunnelName, funnel: Funnel)
   | list_funnels
+  | report(name: FunnelName, period: Period)
 
 // Why a batch was rejected. Its events count from 1.
 pub data BadEvent { reason: Rejection, number: Int }
@@ -24,7 +26,8 @@ pub fn parse_request(line: [u8]) -> Request {
     ["EVENTS", ..] => fail Rejection.batch
     ["DEFINE", name, ..] => :define(parse_funnel_name(name), parse_funnel(words[2..]))
     ["FUNNELS"] => :list_funnels
-    ["DEFINE" | "FUNNELS", ..] => fail Rejection.args
+    ["REPORT", name, ..] => :report(parse_funnel_name(name), parse_period(words[2..]))
+    ["DEFINE" | "FUNNELS" | "REPORT", ..] => fail Rejection.args
     else => fail Rejection.unknown
   }
 }
@@ -44,6 +47,19 @@ fn parse_funnel(words: [Str]) -> Funnel {
   names = words.map(word => parse_event_name(word))
   Funnel { steps: Steps.of(names) else fail Rejection.steps }
 }
+
+fn parse_period(words: [Str]) -> Period {
+  (first, last) = match words {
+    [only] => (parse_day(only), parse_day(only))
+    [first, last] => (parse_day(first), parse_day(last))
+    else => fail Rejection.args
+  }
+
+  if first > last { fail Rejection.day }
+  Period { first, last }
+}
+
+fn parse_day(word: Str) -> Date { Date.parse(word) else fail Rejection.day }
 
 fn parse_funnel_name(word: Str) -> FunnelName { FunnelName.of(word) else fail Rejection.name }
 

@@ -25,3 +25,8 @@ expect parse_event("ann 1970-01-01T01:00:01.5+01:00 land")
 expect parse_event("ann 1700000000 land") fails :time
 expect parse_event("é 2026-03-01T10:00:00Z land") fails :name
 expect parse_event("ann 2026-03-01T10:00:00Z") fails :args
+
+expect parse_request("REPORT f 2026-03-01") == parse_request("REPORT f 2026-03-01 2026-03-01")
+expect parse_request("REPORT f 2026-03-02 2026-03-01") fails :day
+expect parse_request("REPORT f 2026-02-30") fails :day
+expect parse_request("REPORT f") fails :args

@@ -5,8 +5,10 @@ pub type Rejection =
   | batch    // EVENTS isn't followed by a number from 1 to 1,000.
   | name     // A name or a visitor's token is too long, or isn't printable ASCII.
   | time     // An event's time isn't in RFC 3339.
+  | day      // A day isn't YYYY-MM-DD, or a period ends before it starts.
   | steps    // A funnel has no steps, has too many, or has one twice.
   | exists   // A funnel with other steps already has that name.
+  | missing  // There's no such funnel.
   | full     // There's no room for another funnel.
 
 // After these, there's no telling where the next request starts, or whether the client speaks this

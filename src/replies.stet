@@ -1,5 +1,8 @@
 // The text of the replies that say more than OK.
 import ./history { Arrival }
+import ./names { FunnelName }
+import ./periods { Period }
+import ./reports
 import ./state { State }
 
 pub fn receipt(arrivals: [Arrival]) -> Text {
@@ -11,9 +14,22 @@ pub fn funnels(state: State) -> Text {
   listing(state.funnels.all().map(row => "{row.key()} {row.value().steps.join(" ")}"))
 }
 
-// The first line says how many more follow.
-fn listing(lines: [Text]) -> Text {
-  var reply = "OK {lines.size}"
+pub fn report(state: State, name: FunnelName, period: Period) -> Text {
+  funnel = state.funnel(name)
+  tally = reports.tally(state, funnel, period)
+  var lines = List<Text>()
+  for number, step in funnel.steps {
+    var line = "{step} visits={tally.reached[number]}"
+    if tally.typical_delay(number) is some(delay) { line.add(" median_ms={delay.ms()}") }
+    lines.push(line)
+  }
+
+  listing(lines, " visits={tally.visits}")
+}
+
+// The first line says how many more follow, and then has the summary.
+fn listing(lines: [Text], summary: Str = "") -> Text {
+  var reply = "OK {lines.size}{summary}"
   for line in lines { reply.add("\n{line}") }
   reply
 }

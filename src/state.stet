@@ -25,6 +25,10 @@ pub State is saved_state.Stored {
   }
 }
 
+pub fn State.funnel(self, name: FunnelName) -> Funnel {
+  @funnels.get(name) else fail Rejection.missing
+}
+
 // Repeating a definition is allowed, so that a client that got no reply can try again.
 pub fn State.define(edit self, name: FunnelName, funnel: Funnel) {
   if @funnels.get(name) is some(existing) {

@@ -4,6 +4,7 @@ import error
 import net
 import server/listener
 import server/rules
+import server/store
 import ./protocol { BadEvent, BatchSize, Request }
 import ./rejection { Rejection }
 import ./replies
@@ -55,6 +56,8 @@ fn respond(edit connection: listener.Connection) -> Text {
       "OK"
     }
     :list_funnels => replies.funnels(database.state())
+    :report(name, period) =>
+      store.read_state(database.state(), state => replies.report(state, name, period))
   }
 }
 
