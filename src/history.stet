@@ -1,9 +1,11 @@
-// The events that have arrived, and the visits that they form. These tables keep growing, so
-// they're on disk.
+// The events that have arrived, the visits that they form, and which days are final. The
+// tables keep growing, so they're on disk.
 import time { Date }
+import server/saved_state
 import server/store
 import ./names { EventName, Visitor }
 import ./periods { Period }
+import ./rejection { Rejection }
 import ./visits { Event, Visit }
 
 // An event is nothing but its key, so one that's sent again is recognized.
@@ -20,14 +22,54 @@ VisitIndexes is store.Indexes<VisitKey, VisitRow> {
 pub type History {
   events: store.Table<(Visitor, Moment, EventName), Seen, store.OnDisk> = store.Table(),
   visits: store.Table<VisitKey, VisitRow, store.OnDisk, VisitIndexes> = store.Table(),
+  // These are in no visit, so they can't reach the figures. The date is the final day that each
+  // would have counted in.
+  late_events: store.Table<(Date, Visitor, Moment, EventName), Seen, store.OnDisk> = store.Table(),
+  final_through: Date? = none,
 }
 
 pub History is store.Tables
 
 pub fn History.new() -> History { History {} }
 
+// ## Final days
+
+pub fn History.is_final(self, day: Date) -> Bool { @final_through is some(last) and day <= last }
+
+// Makes this day final, with all the days before it.
+pub fn History.finalize(edit self, day: Date, now: Moment) {
+  if @is_final(day) { return }
+  if day >= time.date(now) { fail Rejection.early }
+  @final_through = day
+}
+
+// Refuses a change that would alter what a final day's figures are worked out from.
+pub fn guard_final_days(before: History, after: History, edit tx: saved_state.Tx) {
+  stay_final =
+    before.final_through is none or (before.final_through is some(day) and after.is_final(day))
+  tx.guard_rule("a final day stays final", stay_final)
+
+  visits_are_fixed =
+    after.visits.all_changes(before.visits, (key, _, _) => not before.is_final(time.date(key.1)))
+  tx.guard_rule("a final day's visits never change", visits_are_fixed)
+
+  events_are_fixed = after.events.all_changes(
+    before.events,
+    (key, _, _) => not before.is_in_final_visit(key.0, key.1),
+  )
+  tx.guard_rule("a final visit's events never change", events_are_fixed)
+}
+
+fn History.is_in_final_visit(self, visitor: Visitor, at: Moment) -> Bool {
+  var started = @visits.all().under(visitor).through((visitor, at)).reversed()
+  latest = started.next() else return false
+  at <= latest.value().end and @is_final(time.date(latest.key().1))
+}
+
+// ## Arrivals
+
 // What became of an event.
-pub type Arrival = accepted | repeated
+pub type Arrival = accepted | late | repeated
 
 pub fn History.record(edit self, event: Event) -> Arrival {
   key = (event.visitor, event.at, event.name)
@@ -35,6 +77,9 @@ pub fn History.record(edit self, event: Event) -> Arrival {
 
   reaching = @visits_reaching(event.visitor, event.at)
   joined = visits.join(event.at, reaching)
+  day = time.date(joined.start)
+  if @is_final(day) { return @record_late(day, event) }
+
   for visit in reaching {
     if visit.start != joined.start { @visits.remove((event.visitor, visit.start)) }
   }
@@ -42,6 +87,13 @@ pub fn History.record(edit self, event: Event) -> Arrival {
   @visits.put((event.visitor, joined.start), VisitRow { end: joined.end })
   @events.insert(key, Seen {})
   :accepted
+}
+
+fn History.record_late(edit self, day: Date, event: Event) -> Arrival {
+  key = (day, event.visitor, event.at, event.name)
+  if @late_events.has(key) { return :repeated }
+  @late_events.insert(key, Seen {})
+  :late
 }
 
 // A visitor's visits are separated by long silences, so at most two can reach one moment, and they
@@ -56,6 +108,8 @@ fn History.visits_reaching(self, visitor: Visitor, at: Moment) -> List<Visit> {
 
   reaching
 }
+
+// ## Reading
 
 // Passes `read` the events of each visit that started in the period.
 pub fn History.each_visit(self, period: Period, read: fn([Event])) {

@@ -36,3 +36,53 @@ test "visitors don't share visits, even if one token begins with the other" {
   expect history.click("ann", minute(0)) == :repeated
   expect history.visits.size() == 2
 }
+
+const midnight = 24 * 60  // the first minute of the second day
+
+fn History.finalize_first_day(edit self) { @finalize(time.date(minute(0)), minute(midnight)) }
+
+test "a day can be final as soon as it's over, and an earlier one doesn't reopen it" {
+  var history = History()
+  first = time.date(minute(0))
+  expect history.finalize(first, minute(midnight) - 1us) fails :early
+  history.finalize_first_day()
+  history.finalize(time.date(minute(-1)), minute(midnight))
+  expect history.is_final(first) and not history.is_final(time.date(minute(midnight)))
+}
+
+test "an event is late if it would bridge a final visit, or pull an open one into a final day" {
+  var history = History()
+  _ = history.click("ann", minute(midnight - 10))
+  _ = history.click("ann", minute(midnight + 40))
+  _ = history.click("bob", minute(midnight + 10))
+  history.finalize_first_day()
+
+  expect history.click("ann", minute(midnight + 20)) == :late
+  expect history.click("bob", minute(midnight) - 1us) == :late
+  expect history.click("ann", minute(midnight + 21)) == :accepted
+  expect history.click("bob", minute(midnight)) == :accepted
+}
+
+// Whether the rules allow an edit, when Ann has a final visit that goes on past midnight.
+fn is_allowed(make_edit: fn(edit History)) -> Bool {
+  var before = History()
+  for number in [midnight - 10, midnight + 10] { _ = before.click("ann", minute(number)) }
+  before.finalize_first_day()
+
+  var after = copy before, tx = saved_state.fake_tx("", Moment.epoch())
+  make_edit(edit after)
+  guard_final_days(before, after, edit tx)
+  tx.broken_rule is none
+}
+
+test "the rules refuse each way of changing a final day" {
+  start = minute(midnight - 10)
+  expect is_allowed(history => { _ = history.click("ann", minute(midnight + 41)) })
+  expect not is_allowed(history => { history.final_through = none })
+  expect not is_allowed(history => { history.final_through = time.date(minute(-1)) })
+  expect not is_allowed(history => history.visits.remove(("ann", start)))
+  expect not is_allowed(history => history.visits.put(("ann", start), VisitRow { end: start }))
+  expect not is_allowed(history => history.visits.put(("bob", start), VisitRow { end: start }))
+  expect not is_allowed(history => history.events.remove(("ann", start, "click")))
+  expect not is_allowed(history => history.events.put(("ann", minute(midnight), "new"), Seen {}))
+}

@@ -58,12 +58,12 @@ test "a line that's too long closes the connection" {
 test "an event that's sent again is recognized, even after a power failure" {
   with_server(() => {
     event = "ann 2020-03-01T10:00:00.000001Z land"
-    expect send_events("app", [event, event]) == "OK accepted=1 repeated=1"
+    expect send_events("app", [event, event]) == "OK accepted=1 late=0 repeated=1"
 
     power_loss()
     start([])
     expect send_events("after", [event, "ann 2020-03-01T10:00:00.000002Z land"])
-      == "OK accepted=1 repeated=1"
+      == "OK accepted=1 late=0 repeated=1"
   })
 }
 
@@ -71,7 +71,7 @@ test "a batch with a bad event saves nothing, and none of its lines runs as a co
   with_server(() => {
     good = "ann 2020-03-01T10:00:00Z land"
     expect send_events("app", [good, "ann noon form", "DEFINE f a"]) == "ERR time event=2"
-    expect send_events("app", [good]) == "OK accepted=1 repeated=0"
+    expect send_events("app", [good]) == "OK accepted=1 late=0 repeated=0"
     expect send("app", "FUNNELS") == "OK 0"
   })
 }
@@ -81,7 +81,7 @@ test "a batch that's cut off saves nothing" {
     event = "ann 2020-03-01T10:00:00Z land"
     expect write_bytes("app", "EVENTS 2\n{event}\nann 2020-03-01T10:01:00Z fo", 1s).bytes() == ""
     close("app")
-    expect send_events("app", [event]) == "OK accepted=1 repeated=0"
+    expect send_events("app", [event]) == "OK accepted=1 late=0 repeated=0"
   })
 }
 
@@ -98,11 +98,11 @@ test "a late event joins two visits, and the figures follow" {
     expect send("team", "DEFINE signup land form done") == "OK"
     _ = send_events("app", ["ann 2020-03-01T10:50:00Z done", "ann 2020-03-01T10:00:00Z land"])
     expect send("team", "REPORT signup 2020-03-01")
-      == "OK 3 visits=2\nland visits=1\nform visits=0\ndone visits=0"
+      == "OK 3 provisional visits=2\nland visits=1\nform visits=0\ndone visits=0"
 
     _ = send_events("app", ["ann 2020-03-01T10:20:00Z form"])
     expect send("team", "REPORT signup 2020-03-01") == """
-      OK 3 visits=1
+      OK 3 provisional visits=1
       land visits=1
       form visits=1 median_ms=1200000
       done visits=1 median_ms=1800000
@@ -117,10 +117,11 @@ test "a visit counts on the day that it starts, even in a funnel that's defined 
     _ = send_events("app", ["ann 2020-03-01T23:59:59Z land"])
     expect send("team", "DEFINE f land done") == "OK"
     expect send("team", "REPORT f 2020-03-01")
-      == "OK 2 visits=1\nland visits=1\ndone visits=1 median_ms=1000"
-    expect send("team", "REPORT f 2020-03-02") == "OK 2 visits=1\nland visits=1\ndone visits=0"
+      == "OK 2 provisional visits=1\nland visits=1\ndone visits=1 median_ms=1000"
+    expect send("team", "REPORT f 2020-03-02")
+      == "OK 2 provisional visits=1\nland visits=1\ndone visits=0"
     expect send("team", "REPORT f 2020-03-01 2020-03-02")
-      == "OK 2 visits=2\nland visits=2\ndone visits=1 median_ms=1000"
+      == "OK 2 provisional visits=2\nland visits=2\ndone visits=1 median_ms=1000"
   })
 }
 
@@ -128,6 +129,31 @@ test "the earliest and latest times that can be written are counted" {
   with_server(() => {
     _ = send_events("app", ["ann 0000-01-01T00:00:00Z a", "ann 9999-12-31T23:59:59.999999Z a"])
     expect send("team", "DEFINE f a") == "OK"
-    expect send("team", "REPORT f 0000-01-01 9999-12-31") == "OK 1 visits=2\na visits=2"
+    expect send("team", "REPORT f 0000-01-01 9999-12-31") == "OK 1 provisional visits=2\na visits=2"
+  })
+}
+
+test "a final day's figures don't change, though the next day's do" {
+  with_server(() => {
+    expect send("team", "DEFINE f land done") == "OK"
+    _ = send_events("app", ["ann 2020-03-01T23:50:00Z land"])
+    expect send("team", "FINALIZE 2020-03-01") == "OK"
+    figures = "OK 2 final visits=1\nland visits=1\ndone visits=0"
+    expect send("team", "REPORT f 2020-03-01") == figures
+
+    power_loss()
+    start([])
+    batch = [
+      "ann 2020-03-01T23:50:00Z land",
+      "ann 2020-03-02T00:10:00Z done",
+      "bob 2020-03-01T12:00:00Z land",
+      "bob 2020-03-02T00:00:00Z land",
+    ]
+    expect send_events("after", batch) == "OK accepted=1 late=2 repeated=1"
+    expect send_events("after", batch) == "OK accepted=0 late=0 repeated=4"
+    expect send("after", "REPORT f 2020-03-01") == figures
+    expect send("after", "REPORT f 2020-03-01 2020-03-02")
+      == "OK 2 provisional visits=2\nland visits=2\ndone visits=0"
+    expect send("after", "FINALIZE 9999-12-31") == "ERR early"
   })
 }

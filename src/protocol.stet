@@ -12,6 +12,7 @@ pub type BatchSize = Int where 1 <= it <= 1_000
 pub type Request =
   | events(count: BatchSize)  // That many lines follow, each with an event.
   | define(name: FunnelName, funnel: Funnel)
+  | finalize(day: Date)
   | list_funnels
   | report(name: FunnelName, period: Period)
 
@@ -25,9 +26,10 @@ pub fn parse_request(line: [u8]) -> Request {
     ["EVENTS", count] => :events(parse_batch_size(count) else fail Rejection.batch)
     ["EVENTS", ..] => fail Rejection.batch
     ["DEFINE", name, ..] => :define(parse_funnel_name(name), parse_funnel(words[2..]))
+    ["FINALIZE", day] => :finalize(parse_day(day))
     ["FUNNELS"] => :list_funnels
     ["REPORT", name, ..] => :report(parse_funnel_name(name), parse_period(words[2..]))
-    ["DEFINE" | "FUNNELS" | "REPORT", ..] => fail Rejection.args
+    ["DEFINE" | "FINALIZE" | "FUNNELS" | "REPORT", ..] => fail Rejection.args
     else => fail Rejection.unknown
   }
 }

@@ -6,6 +6,7 @@ pub type Rejection =
   | name     // A name or a visitor's token is too long, or isn't printable ASCII.
   | time     // An event's time isn't in RFC 3339.
   | day      // A day isn't YYYY-MM-DD, or a period ends before it starts.
+  | early    // The day can't be final, because it isn't over.
   | steps    // A funnel has no steps, has too many, or has one twice.
   | exists   // A funnel with other steps already has that name.
   | missing  // There's no such funnel.

@@ -24,7 +24,8 @@ pub fn report(state: State, name: FunnelName, period: Period) -> Text {
     lines.push(line)
   }
 
-  listing(lines, " visits={tally.visits}")
+  status = if state.history.is_final(period.last) { "final" } else { "provisional" }
+  listing(lines, " {status} visits={tally.visits}")
 }
 
 // The first line says how many more follow, and then has the summary.

@@ -22,6 +22,7 @@ pub State is saved_state.Stored {
   fn rules(before: State, after: State, edit tx: saved_state.Tx) {
     funnels_are_fixed = after.funnels.all_old_rows(before.funnels, _ => false)
     tx.guard_rule("a funnel is never changed or removed", funnels_are_fixed)
+    history.guard_final_days(before.history, after.history, edit tx)
   }
 }
 

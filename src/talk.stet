@@ -55,6 +55,10 @@ fn respond(edit connection: listener.Connection) -> Text {
       database.change(rules.no_caller(), (state, _) => state.define(name, funnel))
       "OK"
     }
+    :finalize(day) => {
+      database.change(rules.no_caller(), (state, tx) => state.history.finalize(day, tx.now))
+      "OK"
+    }
     :list_funnels => replies.funnels(database.state())
     :report(name, period) =>
       store.read_state(database.state(), state => replies.report(state, name, period))
