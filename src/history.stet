@@ -119,3 +119,11 @@ pub fn History.each_visit(self, period: Period, read: fn([Event])) {
     read(keys.map(((_, at, name)) => Event { visitor, at, name }))
   }
 }
+
+// Passes `read` the name of each event that came too late for the period.
+pub fn History.each_late_name(self, period: Period, read: fn(EventName)) {
+  for row in @late_events.all().from(period.first).through(period.last) {
+    (_, _, _, name) = row.key()
+    read(name)
+  }
+}

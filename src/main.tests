@@ -157,3 +157,24 @@ test "a final day's figures don't change, though the next day's do" {
     expect send("after", "FINALIZE 9999-12-31") == "ERR early"
   })
 }
+
+test "a late arrival is tallied once, under the day that it would have counted in" {
+  with_server(() => {
+    expect send("team", "DEFINE f land done") == "OK"
+    _ = send_events("app", ["ann 2020-03-01T23:50:00Z land"])
+    expect send("team", "FINALIZE 2020-03-01") == "OK"
+    batch = [
+      "ann 2020-03-02T00:10:00Z done",
+      "bob 2020-03-01T12:00:00Z help",
+      "cat 2020-02-29T12:00:00Z land",
+    ]
+    expect send_events("app", batch) == "OK accepted=0 late=3 repeated=0"
+    expect send("team", "FINALIZE 2020-03-02") == "OK"
+    expect send_events("app", batch) == "OK accepted=0 late=0 repeated=3"
+
+    expect send("team", "LATE f 2020-03-01") == "OK 2 events=2\nland events=0\ndone events=1"
+    expect send("team", "LATE f 2020-03-02") == "OK 2 events=0\nland events=0\ndone events=0"
+    expect send("team", "LATE f 2020-02-01 2020-03-31")
+      == "OK 2 events=3\nland events=1\ndone events=1"
+  })
+}

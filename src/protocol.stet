@@ -15,6 +15,7 @@ pub type Request =
   | finalize(day: Date)
   | list_funnels
   | report(name: FunnelName, period: Period)
+  | late(name: FunnelName, period: Period)
 
 // Why a batch was rejected. Its events count from 1.
 pub data BadEvent { reason: Rejection, number: Int }
@@ -29,7 +30,8 @@ pub fn parse_request(line: [u8]) -> Request {
     ["FINALIZE", day] => :finalize(parse_day(day))
     ["FUNNELS"] => :list_funnels
     ["REPORT", name, ..] => :report(parse_funnel_name(name), parse_period(words[2..]))
-    ["DEFINE" | "FINALIZE" | "FUNNELS" | "REPORT", ..] => fail Rejection.args
+    ["LATE", name, ..] => :late(parse_funnel_name(name), parse_period(words[2..]))
+    ["DEFINE" | "FINALIZE" | "FUNNELS" | "REPORT" | "LATE", ..] => fail Rejection.args
     else => fail Rejection.unknown
   }
 }

@@ -28,6 +28,14 @@ pub fn report(state: State, name: FunnelName, period: Period) -> Text {
   listing(lines, " {status} visits={tally.visits}")
 }
 
+pub fn late(state: State, name: FunnelName, period: Period) -> Text {
+  funnel = state.funnel(name)
+  tally = reports.late_tally(state, funnel, period)
+  var lines = List<Text>()
+  for number, step in funnel.steps { lines.push("{step} events={tally.by_step[number]}") }
+  listing(lines, " events={tally.total}")
+}
+
 // The first line says how many more follow, and then has the summary.
 fn listing(lines: [Text], summary: Str = "") -> Text {
   var reply = "OK {lines.size}{summary}"

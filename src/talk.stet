@@ -62,6 +62,8 @@ fn respond(edit connection: listener.Connection) -> Text {
     :list_funnels => replies.funnels(database.state())
     :report(name, period) =>
       store.read_state(database.state(), state => replies.report(state, name, period))
+    :late(name, period) =>
+      store.read_state(database.state(), state => replies.late(state, name, period))
   }
 }
 
