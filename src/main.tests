@@ -4,8 +4,25 @@ import server/scenarios { close, power_loss, start, write_bytes }
 
 with scenarios
 
+const team_token = "team-0123456789abcdef"
+const reader_token = "reader-0123456789abcdef"
+
+// The connection named "team" is signed in.
 fn with_server(scenario: fn()) {
-  scenarios.run(main, settings: ["--listen", "127.0.0.1:8090"], scenario)
+  tokens = "TOKENS=team:{team_token},reader:{reader_token}"
+  scenarios.run(main, settings: ["--listen", "127.0.0.1:8090", tokens], () => {
+    sign_in("team")
+    scenario()
+  })
+}
+
+fn sign_in(connection: Str) { expect send(connection, "AUTH {team_token}") == "OK team" }
+
+// Cuts the power, starts the server again, and signs in the connection named "after".
+fn restart() {
+  power_loss()
+  start([])
+  sign_in("after")
 }
 
 // Sends a request on the named connection, which stays open. Returns the reply, which is empty if
@@ -25,14 +42,14 @@ test "a funnel keeps its steps, even through a power failure" {
     expect send("team", "DEFINE signup land done") == "ERR exists"
     expect send("team", "DEFINE invite open") == "OK"
 
-    power_loss()
-    start([])
+    restart()
     expect send("after", "FUNNELS") == "OK 2\ninvite open\nsignup land form done"
   })
 }
 
 test "when two clients define one name at once, only one succeeds" {
   with_server(() => {
+    for connection in ["a", "b"] { sign_in(connection) }
     replies = simulate(only: [], () => tasks.map(["a", "b"], step => send(step, "DEFINE f {step}")))
     expect replies.sorted() == ["ERR exists", "OK"]
   })
@@ -40,8 +57,8 @@ test "when two clients define one name at once, only one succeeds" {
 
 test "a line that isn't a command closes the connection, and the lines after it aren't run" {
   with_server(() => {
-    reply = write_bytes("stranger", "HELLO\nDEFINE f a\n", 1s)
-    expect reply.bytes() == "ERR unknown\n"
+    reply = write_bytes("stranger", "AUTH {team_token}\nHELLO\nDEFINE f a\n", 1s)
+    expect reply.bytes() == "OK team\nERR unknown\n"
     expect reply.is_closed()
     expect send("team", "FUNNELS") == "OK 0"
   })
@@ -60,8 +77,7 @@ test "an event that's sent again is recognized, even after a power failure" {
     event = "ann 2020-03-01T10:00:00.000001Z land"
     expect send_events("app", [event, event]) == "OK accepted=1 late=0 repeated=1"
 
-    power_loss()
-    start([])
+    restart()
     expect send_events("after", [event, "ann 2020-03-01T10:00:00.000002Z land"])
       == "OK accepted=1 late=0 repeated=1"
   })
@@ -70,9 +86,9 @@ test "an event that's sent again is recognized, even after a power failure" {
 test "a batch with a bad event saves nothing, and none of its lines runs as a command" {
   with_server(() => {
     good = "ann 2020-03-01T10:00:00Z land"
-    expect send_events("app", [good, "ann noon form", "DEFINE f a"]) == "ERR time event=2"
+    expect send_events("team", [good, "ann noon form", "DEFINE f a"]) == "ERR time event=2"
     expect send_events("app", [good]) == "OK accepted=1 late=0 repeated=0"
-    expect send("app", "FUNNELS") == "OK 0"
+    expect send("team", "FUNNELS") == "OK 0"
   })
 }
 
@@ -141,8 +157,7 @@ test "a final day's figures don't change, though the next day's do" {
     figures = "OK 2 final visits=1\nland visits=1\ndone visits=0"
     expect send("team", "REPORT f 2020-03-01") == figures
 
-    power_loss()
-    start([])
+    restart()
     batch = [
       "ann 2020-03-01T23:50:00Z land",
       "ann 2020-03-02T00:10:00Z done",
@@ -176,5 +191,40 @@ test "a late arrival is tallied once, under the day that it would have counted i
     expect send("team", "LATE f 2020-03-02") == "OK 2 events=0\nland events=0\ndone events=0"
     expect send("team", "LATE f 2020-02-01 2020-03-31")
       == "OK 2 events=3\nland events=1\ndone events=1"
+  })
+}
+
+test "an app can only send events, and a reader can also read" {
+  with_server(() => {
+    expect send("team", "DEFINE f a") == "OK"
+    expect send("reader", "AUTH {reader_token}") == "OK reader"
+    for write in ["DEFINE g a", "FINALIZE 2020-03-01"] {
+      for connection in ["app", "reader"] { expect send(connection, write) == "ERR denied" }
+    }
+
+    reads = [
+      ("FUNNELS", "OK 1\nf a"),
+      ("REPORT f 2020-03-01", "OK 1 provisional visits=0\na visits=0"),
+      ("LATE f 2020-03-01", "OK 1 events=0\na events=0"),
+    ]
+    for (request, reply) in reads {
+      expect send("app", request) == "ERR denied"
+      expect send("reader", request) == reply
+    }
+  })
+}
+
+test "a wrong token closes the connection" {
+  with_server(() => {
+    reply = write_bytes("stranger", "AUTH guess\nAUTH {team_token}\n", 1s)
+    expect reply.bytes() == "ERR token\n"
+    expect reply.is_closed()
+  })
+}
+
+test "the server doesn't start with a token that's for no role" {
+  scenarios.run(main, autostart: false, settings: ["TOKENS=admin:{team_token}"], () => {
+    result = scenarios.run_command("--listen 127.0.0.1:8090")
+    expect result.exit_code == 2 and result.stderr.contains("named team or reader")
   })
 }

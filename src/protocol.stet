@@ -11,6 +11,7 @@ pub type BatchSize = Int where 1 <= it <= 1_000
 
 pub type Request =
   | events(count: BatchSize)  // That many lines follow, each with an event.
+  | sign_in(token: Text)
   | define(name: FunnelName, funnel: Funnel)
   | finalize(day: Date)
   | list_funnels
@@ -26,12 +27,13 @@ pub fn parse_request(line: [u8]) -> Request {
   match words[..] {
     ["EVENTS", count] => :events(parse_batch_size(count) else fail Rejection.batch)
     ["EVENTS", ..] => fail Rejection.batch
+    ["AUTH", token] => :sign_in(token)
     ["DEFINE", name, ..] => :define(parse_funnel_name(name), parse_funnel(words[2..]))
     ["FINALIZE", day] => :finalize(parse_day(day))
     ["FUNNELS"] => :list_funnels
     ["REPORT", name, ..] => :report(parse_funnel_name(name), parse_period(words[2..]))
     ["LATE", name, ..] => :late(parse_funnel_name(name), parse_period(words[2..]))
-    ["DEFINE" | "FINALIZE" | "FUNNELS" | "REPORT" | "LATE", ..] => fail Rejection.args
+    ["AUTH" | "DEFINE" | "FINALIZE" | "FUNNELS" | "REPORT" | "LATE", ..] => fail Rejection.args
     else => fail Rejection.unknown
   }
 }

@@ -2,6 +2,9 @@
 pub type Rejection =
   | unknown  // The line isn't a command.
   | args     // The command or an event has the wrong number of words.
+  | token    // The token isn't one of the server's.
+  | busy     // This address has tried too many wrong tokens.
+  | denied   // The connection's role doesn't allow the command.
   | batch    // EVENTS isn't followed by a number from 1 to 1,000.
   | name     // A name or a visitor's token is too long, or isn't printable ASCII.
   | time     // An event's time isn't in RFC 3339.
@@ -12,6 +15,6 @@ pub type Rejection =
   | missing  // There's no such funnel.
   | full     // There's no room for another funnel.
 
-// After these, there's no telling where the next request starts, or whether the client speaks this
-// protocol at all.
-pub fn Rejection.closes_connection(self) -> Bool { self is :unknown | :batch }
+// After these, there's no telling where the next request starts, or whether the client belongs here
+// at all.
+pub fn Rejection.closes_connection(self) -> Bool { self is :unknown | :batch | :token | :busy }

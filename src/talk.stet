@@ -2,10 +2,15 @@
 // what's on disk.
 import error
 import net
+import time
+import server/config { Tokens }
 import server/listener
 import server/rules
 import server/store
-import ./protocol { BadEvent, BatchSize, Request }
+import ./access { Role }
+import ./funnels { Funnel }
+import ./names { FunnelName }
+import ./protocol { BadEvent, BatchSize }
 import ./rejection { Rejection }
 import ./replies
 import ./state { database }
@@ -19,10 +24,11 @@ pub const options: listener.Options = listener.Options {
   memory_per_connection: 256 << 10,  // a full batch
 }
 
-pub fn handle_connection(edit connection: listener.Connection) {
+pub fn handle_connection(edit connection: listener.Connection, tokens: Tokens) {
+  var role = Role.app
   loop {
     connection.mark_idle()  // A shutdown doesn't wait for a connection that is between requests.
-    reply = respond(edit connection) catch e {
+    reply = respond(edit connection, edit role, tokens) catch e {
       match e {
         listener.EndReason(reason) => fail reason
         Rejection(reason) if reason.closes_connection() =>
@@ -41,30 +47,48 @@ pub fn handle_connection(edit connection: listener.Connection) {
 }
 
 // Reads a request and carries it out.
-fn respond(edit connection: listener.Connection) -> Text {
-  match protocol.parse_request(connection.read_line(max_line_size)) {
-    :events(count) => {
-      events = read_batch(edit connection, count)
-      arrivals = database.change(
-        rules.no_caller(),
-        (state, _) => events.map(event => state.history.record(event)),
-      )
-      replies.receipt(arrivals)
+fn respond(edit connection: listener.Connection, edit role: Role, tokens: Tokens) -> Text {
+  // **Access.** Only the team defines a funnel or makes a day final, and only a token changes the
+  // role.
+  claim before define(_, _) { old role is :team }
+  claim before finalize(_) { old role is :team }
+  claim role == old role or access.sign_in returned _
+
+  request = protocol.parse_request(connection.read_line(max_line_size))
+  if not access.may_send(role, request) { fail Rejection.denied }
+
+  match request {
+    :events(count) => record(read_batch(edit connection, count))
+    :sign_in(token) => {
+      role = access.sign_in(connection.socket, token, tokens)
+      "OK {role.name}"
     }
-    :define(name, funnel) => {
-      database.change(rules.no_caller(), (state, _) => state.define(name, funnel))
-      "OK"
-    }
-    :finalize(day) => {
-      database.change(rules.no_caller(), (state, tx) => state.history.finalize(day, tx.now))
-      "OK"
-    }
+    :define(name, funnel) => define(name, funnel)
+    :finalize(day) => finalize(day)
     :list_funnels => replies.funnels(database.state())
     :report(name, period) =>
       store.read_state(database.state(), state => replies.report(state, name, period))
     :late(name, period) =>
       store.read_state(database.state(), state => replies.late(state, name, period))
   }
+}
+
+fn record(events: [Event]) -> Text {
+  arrivals = database.change(
+    rules.no_caller(),
+    (state, _) => events.map(event => state.history.record(event)),
+  )
+  replies.receipt(arrivals)
+}
+
+fn define(name: FunnelName, funnel: Funnel) -> Text {
+  database.change(rules.no_caller(), (state, _) => state.define(name, funnel))
+  "OK"
+}
+
+fn finalize(day: time.Date) -> Text {
+  database.change(rules.no_caller(), (state, tx) => state.history.finalize(day, tx.now))
+  "OK"
 }
 
 fn read_batch(edit connection: listener.Connection, count: BatchSize) -> List<Event> {
