@@ -1,6 +1,6 @@
 // These tests run the real main on a simulated network, disk and clock.
 import tasks
-import server/scenarios { close, power_loss, start, write_bytes }
+import server/scenarios { close, power_loss, set_disk_fault, start, write_bytes }
 
 with scenarios
 
@@ -226,5 +226,94 @@ test "the server doesn't start with a token that's for no role" {
   scenarios.run(main, autostart: false, settings: ["TOKENS=admin:{team_token}"], () => {
     result = scenarios.run_command("--listen 127.0.0.1:8090")
     expect result.exit_code == 2 and result.stderr.contains("named team or reader")
+  })
+}
+
+// ## Races and failures
+
+const whole_visit: [Str] = [
+  "ann 2020-03-01T10:00:00Z land",
+  "ann 2020-03-01T10:25:00Z help",
+  "ann 2020-03-01T10:50:00Z done",
+]
+
+const bridged = "visits=1\nland visits=1\ndone visits=1 median_ms=3000000"
+const apart = "visits=2\nland visits=1\ndone visits=0"
+
+// Sends the two ends of the visit, and leaves out the event that bridges them.
+fn set_up_two_visits() {
+  expect send("team", "DEFINE f land done") == "OK"
+  _ = send_events("team", [whole_visit[0], whole_visit[2]])
+}
+
+test "the parts of a visit that several apps send at once are joined" {
+  with_server(() => {
+    expect send("team", "DEFINE f land done") == "OK"
+    _ = simulate(only: [], () => tasks.map_index(4, i => send_events("app{i}", [
+      whole_visit[i % 3],
+    ])))
+    expect send("team", "REPORT f 2020-03-01") == "OK 2 provisional {bridged}"
+  })
+}
+
+test "an event that races with FINALIZE is either in the figures or late" {
+  with_server(() => {
+    set_up_two_visits()
+    (receipt, declared) = simulate(
+      only: [],
+      () => tasks.all(
+        () => send_events("app", [whole_visit[1]]),
+        () => send("team", "FINALIZE 2020-03-01\nREPORT f 2020-03-01"),
+      ),
+    )
+
+    is_late = receipt == "OK accepted=0 late=1 repeated=0"
+    expect is_late or receipt == "OK accepted=1 late=0 repeated=0"
+    figures = "OK 2 final {if is_late { apart } else { bridged }}"
+    expect declared == "OK\n{figures}"
+    expect send("team", "REPORT f 2020-03-01") == figures
+    expect send("team", "LATE f 2020-03-01").starts_with("OK 2 events={Int(is_late)}\n")
+  })
+}
+
+// This runs many times, each with a different fault inside `simulate`.
+test "whatever fails, a batch is saved whole or not at all, and is safe to send again" {
+  with_server(() => {
+    set_up_two_visits()
+    batch = [whole_visit[1], "ann 2020-03-01T10:01:00Z help"]
+    reply = simulate(() => send_events("app", batch))
+
+    retry = send_events("again", batch)
+    was_dropped = retry == "OK accepted=2 late=0 repeated=0" and not reply.starts_with("OK")
+    expect was_dropped or retry == "OK accepted=0 late=0 repeated=2"
+    restart()
+    expect send("after", "REPORT f 2020-03-01") == "OK 2 provisional {bridged}"
+  })
+}
+
+test "whatever fails, a day that was confirmed or shown as final stays so" {
+  with_server(() => {
+    set_up_two_visits()
+    reply = simulate(() => send("team", "FINALIZE 2020-03-01"))
+    sign_in("reader")
+    shown = send("reader", "REPORT f 2020-03-01")
+    is_final = shown == "OK 2 final {apart}"
+    expect is_final or (shown == "OK 2 provisional {apart}" and reply != "OK")
+
+    restart()
+    _ = send_events("after", [whole_visit[1]])
+    if is_final { expect send("after", "REPORT f 2020-03-01") == shown }
+  })
+}
+
+test "a batch that can't be saved is refused, and reads go on" {
+  with_server(() => {
+    set_up_two_visits()
+    set_disk_fault(:full)
+    expect send_events("app", [whole_visit[1]]) == "ERR down"
+    expect send("team", "REPORT f 2020-03-01") == "OK 2 provisional {apart}"
+
+    set_disk_fault(:ok)
+    expect send_events("app", [whole_visit[1]]) == "OK accepted=1 late=0 repeated=0"
   })
 }
