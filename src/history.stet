@@ -38,6 +38,11 @@ pub fn History.is_final(self, day: Date) -> Bool { @final_through is some(last) 
 
 // Makes this day final, with all the days before it.
 pub fn History.finalize(edit self, day: Date, now: Moment) {
+  claim succeeds == ((old self).is_final(day) or day < time.date(now))
+  claim every other: Date {
+    @is_final(other) == ((old self).is_final(other) or (succeeds and other <= day))
+  }
+
   if @is_final(day) { return }
   if day >= time.date(now) { fail Rejection.early }
   @final_through = day
@@ -72,6 +77,36 @@ fn History.is_in_final_visit(self, visitor: Visitor, at: Moment) -> Bool {
 pub type Arrival = accepted | late | repeated
 
 pub fn History.record(edit self, event: Event) -> Arrival {
+  // **Finality.** No visit of a final day is added, extended, joined or removed.
+  claim @final_through == old @final_through
+  claim every key: VisitKey {
+    if @is_final(time.date(key.1)) { @visits.row(key) == (old @visits).row(key) }
+  }
+
+  // **Late arrivals.** An event from a final day is never accepted, and only one that's accepted
+  // touches what the figures are worked out from.
+  claim if @is_final(time.date(event.at)) { result is not :accepted }
+  claim if result is not :accepted {
+    identical(@visits, old @visits) and identical(@events, old @events)
+  }
+
+  claim if result is not :late { identical(@late_events, old @late_events) }
+
+  // Whatever the answer, the event has been saved, either for the figures or under a final day.
+  spec event_key = (event.visitor, event.at, event.name)
+  claim @events.row(event_key) is not none or any day: Date {
+    @is_final(day) and @late_events.row((day, event.visitor, event.at, event.name)) is not none
+  }
+
+  // It's late only if its own day is final, or it would have extended a final day's visit.
+  claim if result is :late and not @is_final(time.date(event.at)) {
+    any start: Moment {
+      @is_final(time.date(start))
+        and @visits.row((event.visitor, start)) is some(row)
+        and event.at - row.end <= 30m
+    }
+  }
+
   key = (event.visitor, event.at, event.name)
   if @events.has(key) { return :repeated }
 
@@ -99,6 +134,10 @@ fn History.record_late(edit self, day: Date, event: Event) -> Arrival {
 // A visitor's visits are separated by long silences, so at most two can reach one moment, and they
 // are the last two that start early enough.
 fn History.visits_reaching(self, visitor: Visitor, at: Moment) -> List<Visit> {
+  claim every visit in result {
+    @visits.row((visitor, visit.start)) is some(row) and row.end == visit.end and visit.reaches(at)
+  }
+
   early_enough = @visits.all().under(visitor).through((visitor, at + visits.max_silence))
   var reaching = List<Visit>()
   for ((_, start), row) in early_enough.reversed().limit(2).to_list() {

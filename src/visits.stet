@@ -18,6 +18,12 @@ pub fn Visit.reaches(self, at: Moment) -> Bool {
 // Returns the visit that an event forms with those that reach it. With none, it's a new visit, and
 // with two, the event is a bridge.
 pub fn join(at: Moment, reaching: [Visit]) -> Visit {
+  // It covers the event and those visits, and nothing more.
+  claim result.start <= at <= result.end
+  claim every visit in reaching { result.start <= visit.start and visit.end <= result.end }
+  claim result.start == at or any visit in reaching { result.start == visit.start }
+  claim result.end == at or any visit in reaching { result.end == visit.end }
+
   var joined = Visit { start: at, end: at }
   for visit in reaching {
     joined = Visit { start: min(joined.start, visit.start), end: max(joined.end, visit.end) }
