@@ -1,6 +1,5 @@
 // A funnel is the steps that the team expects a visitor to take, in order.
 import ./names { EventName }
-import ./visits { Event }
 
 const max_steps = 32
 
@@ -13,59 +12,48 @@ fn are_different(steps: [EventName]) -> Bool {
   steps.all(step => steps.count(other => other == step) == 1)
 }
 
-// Whether the events show the first steps being taken at these times, in order and with none
-// skipped. Two steps at the same moment are in order.
-spec fn is_path(steps: [EventName], events: [Event], times: [Moment]) -> Bool {
-  times.size <= steps.size
-    and (every i in 0..times.size { has_event(events, steps[i], times[i]) })
-    and (every i in 1..times.size { times[i - 1] <= times[i] })
+// How far one visit has got. It's given the visit's events one at a time and doesn't keep them,
+// since anyone can send a visit that's too long to hold in memory.
+pub type Progress {
+  pub readonly times: List<Moment> = [],  // when it reached each step
+  steps: [EventName],
+  now: Moment,
+  // The steps that were taken at `now`. They're in order, whichever of them was given first.
+  taken_now: List<EventName> = [],
+  events: ProofOnly<List<(EventName, Moment)>> = proof_only([]),
 }
+  // **Order.** Each step that counts was taken, and no sooner than the one before it.
+  claim @times.size <= @steps.size
+  claim every i, at in @times { @events.has((@steps[i], at)) and is_in_order(@times, i, at) }
 
-spec fn has_event(events: [Event], name: EventName, at: Moment) -> Bool {
-  any event in events { event.name == name and event.at == at }
-}
-
-// Returns the time of each step that a visit with these events reached. They may be in any order.
-pub fn progress(steps: [EventName], events: [Event]) -> List<Moment> {
-  // **Order.** Only steps that were taken in order count.
-  claim is_path(steps, events, result)
-
-  // No other way to read the events gets further, or reaches a step sooner.
-  claim every other: List<Moment> {
-    if is_path(steps, events, other) {
-      other.size <= result.size and every i in 0..other.size { result[i] <= other[i] }
+  // A step that was taken in order always counts, at the first such time.
+  claim every (name, at) in @events {
+    every i in 0..min(@times.size + 1, @steps.size) {
+      if name == @steps[i] and is_in_order(@times, i, at) { i < @times.size and @times[i] <= at }
     }
   }
 
-  var times = List<Moment>()
-  for done, step in steps {
-    invariant times.size == done and is_path(steps, events, times)
-    invariant every other: List<Moment> {
-      if is_path(steps, events, other) {
-        every i in 0..min(done, other.size) { times[i] <= other[i] }
-      }
-    }
+  claim every (_, at) in @events { at <= @now }
+  claim every step in @steps { @taken_now.has(step) == @events.has((step, @now)) }
 
-    at = first_time(events, step, times.last()) else break
-    times.push(at)
-  }
-
-  times
+spec fn is_in_order(times: [Moment], step: Int, at: Moment) -> Bool {
+  step == 0 or (0 < step <= times.size and times[step - 1] <= at)
 }
 
-fn first_time(events: [Event], name: EventName, not_before: Moment?) -> Moment? {
-  claim if result is some(at) { has_event(events, name, at) and at >= (not_before else at) }
-  claim every event in events {
-    if event.name == name and event.at >= (not_before else event.at) {
-      result is some(at) and at <= event.at
-    }
-  }
+pub fn Progress.new(steps: [EventName], start: Moment) -> Progress {
+  claim result.steps == steps and result.events == []
 
-  var first: Moment? = none
-  for event in events {
-    if event.name != name or (not_before is some(limit) and event.at < limit) { continue }
-    first = min(first else event.at, event.at)
-  }
+  Progress { steps, now: start }
+}
 
-  first
+// The events have to come in order of time.
+pub fn Progress.add(edit self, name: EventName, at: Moment) {
+  require at >= @now
+  claim @steps == old @steps and @events == old @events + [(name, at)]
+
+  if at > @now { @taken_now.clear() }
+  @now = at
+  @events = proof_only(@events + [(name, at)])
+  if @steps.has(name) { @taken_now.push_unique(name) }
+  while @times.size < @steps.size and @taken_now.has(@steps[@times.size]) { @times.push(at) }
 }

@@ -1,8 +1,13 @@
-// Returns the seconds at which these events reach the steps land, form and done.
+const steps: List<EventName> = ["land", "form", "done"]
+
+// Returns the seconds at which these events reach the steps.
 fn seconds_of_steps(events: [(EventName, Int)]) -> List<Int> {
-  visit =
-    events.map(((name, second)) => Event { visitor: "ann", at: Moment.from_seconds(second), name })
-  progress(["land", "form", "done"], visit).map(at => at.seconds())
+  var progress = Progress(steps, Moment.epoch())
+  for (name, second) in events.sorted_by(event => event.1) {
+    progress.add(name, Moment.from_seconds(second))
+  }
+
+  progress.times.map(at => at.seconds())
 }
 
 expect seconds_of_steps([]) == []

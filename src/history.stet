@@ -150,12 +150,19 @@ fn History.visits_reaching(self, visitor: Visitor, at: Moment) -> List<Visit> {
 
 // ## Reading
 
-// Passes `read` the events of each visit that started in the period.
-pub fn History.each_visit(self, period: Period, read: fn([Event])) {
-  for visit in @visits.all_by(it => it.day).from(period.first).through(period.last) {
-    (visitor, start) = visit.key()
-    keys = @events.all().from((visitor, start)).through((visitor, visit.value().end)).keys()
-    read(keys.map(((_, at, name)) => Event { visitor, at, name }))
+// Passes `read` each visit that started in the period.
+pub fn History.each_visit(self, period: Period, read: fn(Visitor, Visit)) {
+  for row in @visits.all_by(it => it.day).from(period.first).through(period.last) {
+    (visitor, start) = row.key()
+    read(visitor, Visit { start, end: row.value().end })
+  }
+}
+
+// Passes `read` each of a visit's events, in order of time.
+pub fn History.each_event(self, visitor: Visitor, visit: Visit, read: fn(EventName, Moment)) {
+  for row in @events.all().from((visitor, visit.start)).through((visitor, visit.end)) {
+    (_, at, name) = row.key()
+    read(name, at)
   }
 }
 
