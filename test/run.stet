@@ -1,0 +1,108 @@
+// Checks the built server for what a simulation can't show: real sockets, the largest requests, and
+// memory. It's run in an empty folder, with the program's path in PROGRAM and a free port in PORT.
+import exec
+import net
+import settings
+import tasks
+import time
+import server/listener
+
+const token: Literal = "team-0123456789abcdef"
+const midnight = time.Date { year: 2020, month: 3, day: 1 }.start_of_day()
+
+// Sends a request as the team, and panics unless the reply has these lines.
+fn expect_reply(port: net.Port, request: Str, expected: [Text]) {
+  socket = net.connect("127.0.0.1", port)
+  var connection = listener.wrap_outgoing(socket.id(), 60s)
+  connection.send("AUTH {token}\n{request}\n")
+  if connection.read_line(4_096) != "OK team" { panic("the token was refused") }
+  for line in expected {
+    reply = connection.read_line(4_096).utf8_lossy()
+    if reply != line { panic("expected {line}, but got {reply}") }
+  }
+}
+
+// Sends the largest batch, whose events are numbered from 1,000 times `batch`.
+fn send_batch(port: net.Port, batch: Int, event: fn(Int) -> Text) {
+  lines = List.filled_by(1_000, i => event(batch * 1_000 + i))
+  expect_reply(port, "EVENTS 1000\n{lines.join("\n")}", ["OK accepted=1000 late=0 repeated=0"])
+}
+
+fn longest_word(number: Int) -> Text { number.zero_pad(64) }
+
+// Twenty apps send the steps of 20,000 visits at once. The middle step comes last, as a bridge.
+fn send_many_visits(port: net.Port) {
+  expect_reply(port, "DEFINE signup land form done", ["OK"])
+  for (step, delay) in [("done", 50m), ("land", 0m), ("form", 20m)] {
+    _ = tasks.map_index(20, batch => send_batch(port, batch, visitor => {
+      "visitor{visitor} {midnight + 1s * visitor + delay} {step}"
+    }))
+  }
+
+  expect_reply(port, "FINALIZE 2020-03-01", ["OK"])
+}
+
+fn check_many_visits(port: net.Port) {
+  expect_reply(port, "REPORT signup 2020-03-01", [
+    "OK 3 final visits=20000",
+    "land visits=20000",
+    "form visits=20000 median_ms=1200000",
+    "done visits=20000 median_ms=1800000",
+  ])
+}
+
+// This visit's events wouldn't fit in the server's memory all at once.
+fn check_endless_visit(port: net.Port) {
+  steps = List.filled_by(32, i => longest_word(i))
+  expect_reply(port, "DEFINE longest {steps.join(" ")}", ["OK"])
+  for batch in 0..400 {
+    send_batch(port, batch, i => "{longest_word(0)} {midnight + 24h + 1s * i} {steps[i % 32]}")
+  }
+
+  var report: List<Text> = ["OK 32 provisional visits=1", "{steps[0]} visits=1"]
+  for step in steps[1..] { report.push("{step} visits=1 median_ms=1000") }
+  expect_reply(port, "REPORT longest 2020-03-02", report)
+}
+
+fn check_most_funnels(port: net.Port) {
+  steps = List.filled_by(32, i => longest_word(i)).join(" ")
+  funnels = List.filled_by(998, i => "{longest_word(i)} {steps}")
+  _ = tasks.map(funnels, max_tasks: 20, funnel => expect_reply(port, "DEFINE {funnel}", ["OK"]))
+  expect_reply(port, "DEFINE extra a", ["ERR full"])
+
+  var listing: List<Text> = ["OK 1000"]
+  listing.extend(funnels)
+  listing.extend(["longest {steps}", "signup land form done"])
+  expect_reply(port, "FUNNELS", listing)
+}
+
+fn start_server(port: net.Port) -> exec.Child {
+  program = Env.get("PROGRAM") else panic("PROGRAM isn't set")
+  command = exec.any_program(program, ["--listen", "127.0.0.1:{port}"])
+  options = exec.Start {
+    output: :pipe,
+    error: :inherit,
+    settings: [
+      exec.EnvVar { name: "TOKENS", value: "team:{token}" },
+      exec.EnvVar { name: "STET_MEMORY", value: "134217728" },
+    ],
+  }
+
+  :started(server) = exec.start(command, options) else panic("the server didn't start")
+  if Exec.stream(server, :output)?.next() is none { panic("the server didn't listen") }
+  server
+}
+
+fn main() {
+  port = settings.port("PORT") else panic("PORT isn't set")
+  first = start_server(port)
+  send_many_visits(port)
+  check_many_visits(port)
+  _ = exec.stop(first, :kill, 10s)
+
+  second = start_server(port)
+  check_endless_visit(port)
+  check_most_funnels(port)
+  check_many_visits(port)
+  if exec.stop(second, :term, 10s) is not :exited(0) { panic("the server didn't stop cleanly") }
+}
