@@ -11,7 +11,9 @@ pub type Role = app | reader | team
 pub table may_send(role: Role, request: Request) -> Bool {
   _       | :events(_) or :sign_in(_) => true
   :team   | _                         => true
-  :reader | :list_funnels or :report(_, _) or :late(_, _) => true
+  :reader | :list_funnels             => true
+  :reader | :report(_, _)             => true
+  :reader | :late(_, _)               => true
   _       | _                         => false
 }
 

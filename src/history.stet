@@ -10,6 +10,10 @@ import ./visits { Event, Visit }
 
 // An event is nothing but its key, so one that's sent again is recognized.
 data Seen {}
+type EventKey = (Visitor, Moment, EventName)
+
+// The date is the final day that the event would have counted in.
+type LateKey = (Date, Visitor, Moment, EventName)
 
 type VisitKey = (Visitor, Moment)  // who made the visit, and when it started
 data VisitRow { end: Moment }
@@ -20,11 +24,10 @@ VisitIndexes is store.Indexes<VisitKey, VisitRow> {
 }
 
 pub type History {
-  events: store.Table<(Visitor, Moment, EventName), Seen, store.OnDisk> = store.Table(),
+  events: store.Table<EventKey, Seen, store.OnDisk> = store.Table(),
   visits: store.Table<VisitKey, VisitRow, store.OnDisk, VisitIndexes> = store.Table(),
-  // These are in no visit, so they can't reach the figures. The date is the final day that each
-  // would have counted in.
-  late_events: store.Table<(Date, Visitor, Moment, EventName), Seen, store.OnDisk> = store.Table(),
+  // These are in no visit, so they can't reach the figures.
+  late_events: store.Table<LateKey, Seen, store.OnDisk> = store.Table(),
   final_through: Date? = none,
 }
 
@@ -96,6 +99,15 @@ pub fn History.record(edit self, event: Event) -> Arrival {
   spec event_key = (event.visitor, event.at, event.name)
   claim @events.row(event_key) is not none or any day: Date {
     @is_final(day) and @late_events.row((day, event.visitor, event.at, event.name)) is not none
+  }
+
+  // No earlier event is dropped.
+  claim every key: EventKey {
+    if (old @events).row(key) is not none { @events.row(key) is not none }
+  }
+
+  claim every key: LateKey {
+    if (old @late_events).row(key) is not none { @late_events.row(key) is not none }
   }
 
   // It's late only if its own day is final, or it would have extended a final day's visit.
