@@ -14,3 +14,13 @@
 5. Until a day is final, it makes no difference in what order events arrive, or how often. An event that bridges two visits makes them one.
 6. What the server has confirmed is never lost, and a batch is saved whole or not at all.
 7. Only the team can define steps or declare a day final.
+
+## Other rules that a user would notice
+- Two events with the same visitor, time and name are one event. Times are kept to the microsecond.
+- An event's time is believed, even if it's in the future. It counts on the day that it gives.
+- Every event keeps a visit going, whether or not it's a step of any funnel.
+- A visit has no longest length, and counts once in a funnel however often it goes through it.
+- An event is also late if it's dated in a final day but would have joined an open day's visit. That visit stays as it was.
+- A late event extends no visit, so it doesn't make the events after it late. If their day is open, they form a new visit.
+- A day that isn't final can lose visits as well as gain them, when two are joined or one turns out to have begun the day before.
+- A connection is closed after a minute of silence, or if one request takes over a minute to arrive.
