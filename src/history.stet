@@ -1,5 +1,7 @@
 // The events that have arrived, the visits that they form, and which days are final. The
 // tables keep growing, so they're on disk.
+part history_terms, history_proofs
+
 import time { Date }
 import server/saved_state
 import server/store
@@ -80,6 +82,9 @@ fn History.is_in_final_visit(self, visitor: Visitor, at: Moment) -> Bool {
 pub type Arrival = accepted | late | repeated
 
 pub fn History.record(edit self, event: Event) -> Arrival {
+  // **Visits.** They stay the runs of the counted events, whatever order those arrive in.
+  claim if (old self).is_valid() { @is_valid() }
+
   // **Finality.** No visit of a final day is added, extended, joined or removed.
   claim @final_through == old @final_through
   claim every key: VisitKey {
@@ -127,13 +132,39 @@ pub fn History.record(edit self, event: Event) -> Arrival {
   day = time.date(joined.start)
   if @is_final(day) { return @record_late(day, event) }
 
-  for visit in reaching {
-    if visit.start != joined.start { @visits.remove((event.visitor, visit.start)) }
+  spec before = self
+  @replace_visits(event.visitor, reaching, joined)
+  @events.insert(key, Seen {})
+  prove if before.is_valid() { @is_valid() } by {
+    prove before.would_form(event.visitor, event.at, joined)
+    prove @joins_visits(before, event, joined)
+    prove @adds_event(before, event)
+    joining_keeps_visits_apart(before, self, event, joined)
+    joining_keeps_events_in_visits(before, self, event, joined)
+    joining_keeps_visits_unbroken(before, self, event, joined)
   }
 
-  @visits.put((event.visitor, joined.start), VisitRow { end: joined.end })
-  @events.insert(key, Seen {})
   :accepted
+}
+
+fn History.replace_visits(edit self, visitor: Visitor, parts: [Visit], joined: Visit) {
+  claim identical(self, History { ..old self, visits: @visits })
+  claim @end_of(visitor, joined.start) == joined.end
+  claim every key: VisitKey {
+    if key != (visitor, joined.start) {
+      if key.0 == visitor and parts.any(visit => visit.start == key.1) {
+        @visits.row(key) is none
+      } else {
+        @visits.row(key) == (old @visits).row(key)
+      }
+    }
+  }
+
+  for visit in parts {
+    if visit.start != joined.start { @visits.remove((visitor, visit.start)) }
+  }
+
+  @visits.put((visitor, joined.start), VisitRow { end: joined.end })
 }
 
 fn History.record_late(edit self, day: Date, event: Event) -> Arrival {
@@ -150,14 +181,60 @@ fn History.visits_reaching(self, visitor: Visitor, at: Moment) -> List<Visit> {
     @visits.row((visitor, visit.start)) is some(row) and row.end == visit.end and visit.reaches(at)
   }
 
-  early_enough = @visits.all().under(visitor).through((visitor, at + visits.max_silence))
-  var reaching = List<Visit>()
-  for ((_, start), row) in early_enough.reversed().limit(2).to_list() {
-    visit = Visit { start, end: row.end }
-    if visit.reaches(at) { reaching.push(visit) }
+  claim if @visits_are_apart() {
+    every start: Moment {
+      if @visit_is_near(visitor, start, at) {
+        any visit in result { visit.start == start }
+      }
+    }
   }
 
+  var reaching = @last_two_visits(visitor, at + visits.max_silence)
+  reaching.retain(visit => visit.reaches(at))
   reaching
+}
+
+// Returns the visitor's last two visits that started by this time, the later one first.
+fn History.last_two_visits(self, visitor: Visitor, limit: Moment) -> List<Visit> {
+  claim result.size <= 2 and if result.size == 2 { result[1].start < result[0].start }
+  claim every visit in result {
+    @end_of(visitor, visit.start) == visit.end and visit.start <= limit
+  }
+
+  claim every start: Moment {
+    if @end_of(visitor, start) is not none and start <= limit {
+      (any visit in result { visit.start == start })
+        or (result.size == 2 and start < result[1].start)
+    }
+  }
+
+  walk = @visits.all().under(visitor).through((visitor, limit)).reversed().limit(2)
+  spec plan = walk.plan
+  prove every start: Moment {
+    if start <= limit {
+      plan.rows.get((visitor, start)) == @visits.row((visitor, start))
+    }
+  }
+
+  prove every key: VisitKey {
+    if plan.rows.get(key) is some(row) {
+      key.0 == visitor and key.1 <= limit and @visits.row(key) == row
+    }
+  }
+
+  rows = walk.to_list()
+  prove every (key, row) in rows {
+    key.0 == visitor and key.1 <= limit and @visits.row(key) == row
+  }
+
+  prove if rows.size == 2 { rows[1].0.1 < rows[0].0.1 }
+  prove every key: VisitKey {
+    if plan.rows.get(key) is not none {
+      (rows.size > 0 and rows[0].0 == key) or (rows.size == 2 and key <= rows[1].0)
+    }
+  }
+
+  rows.map((((_, start), row)) => Visit { start, end: row.end })
 }
 
 // ## Reading

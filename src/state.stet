@@ -19,12 +19,17 @@ pub const database = saved_state.Database<State>.new()
 
 pub fn State.new() -> State { State {} }
 
+pub proof fn new_state_is_valid() { claim State {}.history.is_valid() }
+
 pub State is saved_state.Stored {
   // This runs after every change, and nothing is saved if a rule is broken.
   fn rules(before: State, after: State, edit tx: saved_state.Tx) {
     funnels_are_fixed = after.funnels.all_old_rows(before.funnels, _ => false)
     tx.guard_rule("a funnel is never changed or removed", funnels_are_fixed)
     history.guard_final_days(before.history, after.history, edit tx)
+
+    // This never runs. It's proved of every change that the program can make.
+    proved require if before.history.is_valid() { after.history.is_valid() }
   }
 }
 

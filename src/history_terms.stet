@@ -1,0 +1,105 @@
+// The terms in which the claims describe a History. None of this runs, and it shares no rule with
+// the code that it judges: it has its own 30 minutes, and reads the tables' rows directly.
+part of history
+
+// What's true of a new History, and after every change. See `State.rules`.
+pub spec fn History.is_valid(self) -> Bool {
+  @visits_are_apart() and @events_are_in_visits() and @visits_are_unbroken()
+}
+
+// ## Visits
+
+pub spec fn History.counts(self, visitor: Visitor, at: Moment, name: EventName) -> Bool {
+  @events.row((visitor, at, name)) is not none
+}
+
+pub spec fn History.has_event_at(self, visitor: Visitor, at: Moment) -> Bool {
+  any name: EventName { @counts(visitor, at, name) }
+}
+
+// When the visit that started then ended, or none if there's no such visit.
+pub spec fn History.end_of(self, visitor: Visitor, start: Moment) -> Moment? {
+  @visits.row((visitor, start))?.end
+}
+
+pub spec fn History.visit_covers(self, visitor: Visitor, start: Moment, at: Moment) -> Bool {
+  @end_of(visitor, start) is some(end) and start <= at <= end
+}
+
+spec fn History.visit_is_near(self, visitor: Visitor, start: Moment, at: Moment) -> Bool {
+  @end_of(visitor, start) is some(end) and start - at <= 30m and at - end <= 30m
+}
+
+// There's more than 30 minutes between any two of a visitor's visits.
+spec fn History.visits_are_apart(self) -> Bool {
+  every visitor: Visitor, start: Moment {
+    if @end_of(visitor, start) is some(end) {
+      start <= end and every next: Moment {
+        if start < next and @end_of(visitor, next) is not none { next - end > 30m }
+      }
+    }
+  }
+}
+
+spec fn History.events_are_in_visits(self) -> Bool {
+  every visitor: Visitor, at: Moment {
+    if @has_event_at(visitor, at) {
+      any start: Moment { @visit_covers(visitor, start, at) }
+    }
+  }
+}
+
+// A visit starts and ends with an event, and has no silence of more than 30 minutes.
+spec fn History.visits_are_unbroken(self) -> Bool {
+  every visitor: Visitor, start: Moment {
+    if @end_of(visitor, start) is some(end) {
+      @has_event_at(visitor, end) and every at: Moment {
+        if start <= at <= end { @was_just_active(visitor, start, at) }
+      }
+    }
+  }
+}
+
+// Whether the visitor has an event, at `since` or later, in the 30 minutes up to `at`.
+spec fn History.was_just_active(self, visitor: Visitor, since: Moment, at: Moment) -> Bool {
+  any last: Moment {
+    @has_event_at(visitor, last) and since <= last <= at and at - last < 30m
+  }
+}
+
+// ## One arrival
+
+// Whether `joined` covers this time and the visits that are near it, and nothing more.
+spec fn History.would_form(self, visitor: Visitor, at: Moment, joined: Visit) -> Bool {
+  joined.start <= at <= joined.end
+    and (joined.start == at or @visit_is_near(visitor, joined.start, at))
+    and (joined.end == at or any start: Moment {
+      @visit_is_near(visitor, start, at) and @end_of(visitor, start) == joined.end
+    })
+    and every start: Moment {
+      if @visit_is_near(visitor, start, at) and @end_of(visitor, start) is some(end) {
+        joined.start <= start and end <= joined.end
+      }
+    }
+}
+
+// Whether the counted events are those of `before`, and this one.
+spec fn History.adds_event(self, before: History, event: Event) -> Bool {
+  every visitor: Visitor, at: Moment, name: EventName {
+    @counts(visitor, at, name)
+      == (before.counts(visitor, at, name) or Event { visitor, at, name } == event)
+  }
+}
+
+// Whether the visits are those of `before`, with `joined` in place of the ones near the event.
+spec fn History.joins_visits(self, before: History, event: Event, joined: Visit) -> Bool {
+  @end_of(event.visitor, joined.start) == joined.end and every visitor: Visitor, start: Moment {
+    if visitor != event.visitor or start != joined.start {
+      if visitor == event.visitor and before.visit_is_near(visitor, start, event.at) {
+        @end_of(visitor, start) is none
+      } else {
+        @end_of(visitor, start) == before.end_of(visitor, start)
+      }
+    }
+  }
+}
