@@ -19,6 +19,116 @@ pub proof fn event_is_in_one_visit(
   prove history.has_event_at(visitor, at)
 }
 
+// Two events with no long silence between them are never split into two visits.
+pub proof fn close_events_share_a_visit(
+  history: History,
+  visitor: Visitor,
+  start: Moment,
+  at: Moment,
+  other: Moment,
+) {
+  require history.is_valid(), history.visit_covers(visitor, start, at)
+  require history.has_event_at(visitor, other), at - other <= 30m, other - at <= 30m
+  claim history.visit_covers(visitor, start, other)
+}
+
+// **Any order.** The visits depend only on which events are counted, and not on how they arrived.
+pub proof fn events_decide_the_visits(one: History, other: History) {
+  require one.is_valid(), other.is_valid()
+  require every visitor: Visitor, at: Moment, name: EventName {
+    one.counts(visitor, at, name) == other.counts(visitor, at, name)
+  }
+
+  claim every visitor: Visitor, start: Moment {
+    one.end_of(visitor, start) == other.end_of(visitor, start)
+  } by {
+    prove every at: Moment {
+      one.has_event_at(visitor, at) == other.has_event_at(visitor, at)
+    }
+
+    if one.end_of(visitor, start) is some(end) {
+      has_the_same_visit(one, other, visitor, start, end)
+    }
+
+    if other.end_of(visitor, start) is some(end) {
+      has_the_same_visit(other, one, visitor, start, end)
+    }
+  }
+}
+
+proof fn has_the_same_visit(
+  one: History,
+  other: History,
+  visitor: Visitor,
+  start: Moment,
+  end: Moment,
+) {
+  require one.is_valid(), other.is_valid(), one.end_of(visitor, start) == end
+  require every at: Moment {
+    one.has_event_at(visitor, at) == other.has_event_at(visitor, at)
+  }
+
+  claim other.end_of(visitor, start) == end
+
+  prove one.was_just_active(visitor, start, start)
+  prove other.has_event_at(visitor, start)
+  prove every first: Moment {
+    if other.visit_covers(visitor, first, start) and other.end_of(visitor, first) is some(last) {
+      first == start and last == end
+    }
+  } by {
+    if other.visit_covers(visitor, first, start) and other.end_of(visitor, first) is some(last) {
+      reaches_no_further(
+        one,
+        other,
+        visitor,
+        Visit { start, end },
+        Visit { start: first, end: last },
+      )
+      reaches_no_further(
+        other,
+        one,
+        visitor,
+        Visit { start: first, end: last },
+        Visit { start, end },
+      )
+    }
+  }
+}
+
+// Of two histories' visits that overlap, neither goes beyond the other.
+proof fn reaches_no_further(
+  one: History,
+  other: History,
+  visitor: Visitor,
+  mine: Visit,
+  theirs: Visit,
+) {
+  require one.is_valid(), other.is_valid()
+  require every at: Moment {
+    one.has_event_at(visitor, at) == other.has_event_at(visitor, at)
+  }
+
+  require one.end_of(visitor, mine.start) == mine.end,
+    other.end_of(visitor, theirs.start) == theirs.end
+  require mine.start <= theirs.end, theirs.start <= mine.end
+  claim theirs.start <= mine.start and mine.end <= theirs.end
+
+  prove other.was_just_active(visitor, theirs.start, theirs.start)
+
+  if mine.start < theirs.start {
+    prove one.was_just_active(visitor, mine.start, theirs.start - 1us)
+  }
+
+  if theirs.end < mine.end {
+    if mine.end - theirs.end > 30m {
+      prove one.was_just_active(visitor, mine.start, theirs.end + 30m)
+    }
+
+    prove one.has_event_at(visitor, mine.end)
+  }
+}
+
 proof fn joining_keeps_visits_apart(before: History, after: History, event: Event, joined: Visit) {
   require before.visits_are_apart(), before.would_form(event.visitor, event.at, joined)
   require after.joins_visits(before, event, joined)
