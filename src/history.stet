@@ -85,6 +85,24 @@ pub fn History.record(edit self, event: Event) -> Arrival {
   // **Visits.** They stay the runs of the counted events, whatever order those arrive in.
   claim if (old self).is_valid() { @is_valid() }
 
+  // **The answer.** An event that's new is accepted unless it's too late.
+  claim if (old self).is_valid() {
+    result
+      == if (old self).has_seen(event.visitor, event.at, event.name) {
+        Arrival.repeated
+      } else if (old self).is_too_late(event.visitor, event.at) {
+        Arrival.late
+      } else {
+        Arrival.accepted
+      }
+  }
+
+  // It saves the event that it was given, in one place, and no other.
+  claim if result is :accepted { @adds_event(old self, event) }
+  claim if result is :late {
+    any day: Date { @adds_late_event(old self, event, day) }
+  }
+
   // **Finality.** No visit of a final day is added, extended, joined or removed.
   claim @final_through == old @final_through
   claim every key: VisitKey {
@@ -130,9 +148,18 @@ pub fn History.record(edit self, event: Event) -> Arrival {
   reaching = @visits_reaching(event.visitor, event.at)
   joined = visits.join(event.at, reaching)
   day = time.date(joined.start)
+  spec before = self
+  prove if @is_valid() {
+    @is_too_late(event.visitor, event.at) == @is_final(day) and every other: Date {
+      @would_count_on(other, event.visitor, event.at) == (other == day)
+    }
+  } by {
+    prove @would_form(event.visitor, event.at, joined)
+    joined_visit_gives_the_day(self, event, joined)
+  }
+
   if @is_final(day) { return @record_late(day, event) }
 
-  spec before = self
   @replace_visits(event.visitor, reaching, joined)
   @events.insert(key, Seen {})
   prove if before.is_valid() { @is_valid() } by {
@@ -142,6 +169,7 @@ pub fn History.record(edit self, event: Event) -> Arrival {
     joining_keeps_visits_apart(before, self, event, joined)
     joining_keeps_events_in_visits(before, self, event, joined)
     joining_keeps_visits_unbroken(before, self, event, joined)
+    joining_keeps_late_events_in_place(before, self, event, joined)
   }
 
   :accepted
@@ -168,6 +196,14 @@ fn History.replace_visits(edit self, visitor: Visitor, parts: [Visit], joined: V
 }
 
 fn History.record_late(edit self, day: Date, event: Event) -> Arrival {
+  claim identical(self, History { ..old self, late_events: @late_events })
+  claim @adds_late_event(old self, event, day)
+  claim if (old self).lists_late(day, event.visitor, event.at, event.name) {
+    result is :repeated and identical(self, old self)
+  } else {
+    result is :late
+  }
+
   key = (day, event.visitor, event.at, event.name)
   if @late_events.has(key) { return :repeated }
   @late_events.insert(key, Seen {})

@@ -56,6 +56,72 @@ pub proof fn events_decide_the_visits(one: History, other: History) {
   }
 }
 
+// **Only once.** A late event is tallied under just one day, and isn't in the figures as well.
+pub proof fn late_event_is_tallied_once(
+  history: History,
+  day: Date,
+  visitor: Visitor,
+  at: Moment,
+  name: EventName,
+) {
+  require history.is_valid(), history.lists_late(day, visitor, at, name)
+  claim history.is_final(day) and not history.counts(visitor, at, name)
+  claim every other: Date {
+    if history.lists_late(other, visitor, at, name) { other == day }
+  }
+}
+
+proof fn dates_follow_times() {
+  claim every early: Moment, later: Moment {
+    if early <= later { time.date(early) <= time.date(later) }
+  } by {
+    a = (early.ms() + 62_167_219_200_000) / 86_400_000 - 719_528
+    b = (later.ms() + 62_167_219_200_000) / 86_400_000 - 719_528
+    time.date_round_trip_from_day(a)
+    time.date_round_trip_from_day(b)
+    time.epoch_day_is_monotonic(time.date(later), time.date(early))
+  }
+}
+
+// The visit that an event would form starts on the one day that it would count on.
+proof fn joined_visit_gives_the_day(history: History, event: Event, joined: Visit) {
+  require history.visits_are_apart(), history.would_form(event.visitor, event.at, joined)
+  claim every day: Date {
+    history.would_count_on(day, event.visitor, event.at) == (day == time.date(joined.start))
+  }
+
+  claim history.is_too_late(event.visitor, event.at) == history.is_final(time.date(joined.start))
+
+  dates_follow_times()
+  prove every start: Moment {
+    if history.would_continue(event.visitor, start, event.at) { start == joined.start }
+  }
+
+  prove joined.start == event.at or history.would_continue(event.visitor, joined.start, event.at)
+}
+
+proof fn joining_keeps_late_events_in_place(
+  before: History,
+  after: History,
+  event: Event,
+  joined: Visit,
+) {
+  require before.is_valid(), before.would_form(event.visitor, event.at, joined)
+  require after.joins_visits(before, event, joined), after.adds_event(before, event)
+  require not before.is_final(time.date(joined.start))
+  require after.final_through == before.final_through,
+    identical(after.late_events, before.late_events)
+  claim after.late_events_are_in_place()
+
+  dates_follow_times()
+  joined_visit_gives_the_day(before, event, joined)
+  prove every visitor: Visitor, start: Moment {
+    if before.is_final(time.date(start)) {
+      after.end_of(visitor, start) == before.end_of(visitor, start)
+    }
+  }
+}
+
 proof fn has_the_same_visit(
   one: History,
   other: History,

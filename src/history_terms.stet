@@ -4,7 +4,10 @@ part of history
 
 // What's true of a new History, and after every change. See `State.rules`.
 pub spec fn History.is_valid(self) -> Bool {
-  @visits_are_apart() and @events_are_in_visits() and @visits_are_unbroken()
+  @visits_are_apart()
+    and @events_are_in_visits()
+    and @visits_are_unbroken()
+    and @late_events_are_in_place()
 }
 
 // ## Visits
@@ -67,6 +70,49 @@ spec fn History.was_just_active(self, visitor: Visitor, since: Moment, at: Momen
   }
 }
 
+// ## Late arrivals
+
+pub spec fn History.lists_late(
+  self,
+  day: Date,
+  visitor: Visitor,
+  at: Moment,
+  name: EventName,
+) -> Bool {
+  @late_events.row((day, visitor, at, name)) is not none
+}
+
+spec fn History.has_seen(self, visitor: Visitor, at: Moment, name: EventName) -> Bool {
+  @counts(visitor, at, name) or any day: Date { @lists_late(day, visitor, at, name) }
+}
+
+// Whether an event at this time would fall within that visit, or make it go on for longer.
+spec fn History.would_continue(self, visitor: Visitor, start: Moment, at: Moment) -> Bool {
+  start <= at and @visit_is_near(visitor, start, at)
+}
+
+// Whether an event at this time would be in a visit that starts on that day.
+spec fn History.would_count_on(self, day: Date, visitor: Visitor, at: Moment) -> Bool {
+  (any start: Moment {
+    @would_continue(visitor, start, at) and day == time.date(start)
+  }) or (day == time.date(at) and every start: Moment { not @would_continue(visitor, start, at) })
+}
+
+spec fn History.is_too_late(self, visitor: Visitor, at: Moment) -> Bool {
+  @is_final(time.date(at)) or any start: Moment {
+    @would_continue(visitor, start, at) and @is_final(time.date(start))
+  }
+}
+
+// A late event is in no figures, and is under the final day that it would have counted in.
+spec fn History.late_events_are_in_place(self) -> Bool {
+  every day: Date, visitor: Visitor, at: Moment, name: EventName {
+    if @lists_late(day, visitor, at, name) {
+      @is_final(day) and @would_count_on(day, visitor, at) and not @counts(visitor, at, name)
+    }
+  }
+}
+
 // ## One arrival
 
 // Whether `joined` covers this time and the visits that are near it, and nothing more.
@@ -101,5 +147,14 @@ spec fn History.joins_visits(self, before: History, event: Event, joined: Visit)
         @end_of(visitor, start) == before.end_of(visitor, start)
       }
     }
+  }
+}
+
+// Whether the late events are those of `before`, and this one under that day.
+spec fn History.adds_late_event(self, before: History, event: Event, under: Date) -> Bool {
+  every day: Date, visitor: Visitor, at: Moment, name: EventName {
+    @lists_late(day, visitor, at, name)
+      == (before.lists_late(day, visitor, at, name)
+        or (day == under and Event { visitor, at, name } == event))
   }
 }
