@@ -81,6 +81,37 @@ fn History.is_in_final_visit(self, visitor: Visitor, at: Moment) -> Bool {
 // What became of an event.
 pub type Arrival = accepted | late | repeated
 
+pub fn History.record_batch(edit self, events: [Event]) -> List<Arrival> {
+  claim result.size == events.size and @final_through == old @final_through
+  claim @keeps_events(old self)
+  claim if (old self).is_valid() { @is_valid() and @keeps_final_days(old self) }
+
+  // **Batches.** What's saved depends only on which events are in the batch, and not on their order
+  // or on repeats.
+  claim if (old self).is_valid() { @adds_batch(old self, events) }
+
+  var arrivals = List<Arrival>()
+  for done, event in events {
+    invariant arrivals.size == done and @final_through == old @final_through
+    invariant @keeps_events(old self)
+    invariant if (old self).is_valid() {
+      @is_valid() and @keeps_final_days(old self) and @adds_batch(old self, events[..done])
+    }
+
+    spec before = self
+    arrivals.push(@record(event))
+    prove if (old self).is_valid() {
+      @keeps_final_days(old self) and @adds_batch(old self, events[..done + 1])
+    } by {
+      final_days_stay_kept(old self, before, self)
+      lateness_is_kept(old self, before)
+      prove events[..done + 1] == events[..done] + [event]
+    }
+  }
+
+  arrivals
+}
+
 pub fn History.record(edit self, event: Event) -> Arrival {
   // **Visits.** They stay the runs of the counted events, whatever order those arrive in.
   claim if (old self).is_valid() { @is_valid() }
@@ -104,6 +135,7 @@ pub fn History.record(edit self, event: Event) -> Arrival {
   }
 
   // **Finality.** No visit of a final day is added, extended, joined or removed.
+  claim if (old self).is_valid() { @keeps_final_days(old self) }
   claim @final_through == old @final_through
   claim every key: VisitKey {
     if @is_final(time.date(key.1)) { @visits.row(key) == (old @visits).row(key) }
@@ -162,13 +194,14 @@ pub fn History.record(edit self, event: Event) -> Arrival {
 
   @replace_visits(event.visitor, reaching, joined)
   @events.insert(key, Seen {})
-  prove if before.is_valid() { @is_valid() } by {
+  prove if before.is_valid() { @is_valid() and @keeps_final_days(before) } by {
     prove before.would_form(event.visitor, event.at, joined)
     prove @joins_visits(before, event, joined)
     prove @adds_event(before, event)
     joining_keeps_visits_apart(before, self, event, joined)
     joining_keeps_events_in_visits(before, self, event, joined)
     joining_keeps_visits_unbroken(before, self, event, joined)
+    joining_keeps_final_days(before, self, event, joined)
     joining_keeps_late_events_in_place(before, self, event, joined)
   }
 

@@ -71,6 +71,29 @@ pub proof fn late_event_is_tallied_once(
   }
 }
 
+// What each change keeps is kept by any number of them.
+pub proof fn final_days_stay_kept(first: History, second: History, third: History) {
+  require second.keeps_final_days(first), third.keeps_final_days(second)
+  claim third.keeps_final_days(first)
+}
+
+// Which events are too late depends only on the final days.
+proof fn lateness_is_kept(before: History, after: History) {
+  require after.keeps_final_days(before), after.final_through == before.final_through
+  claim every visitor: Visitor, at: Moment {
+    after.is_too_late(visitor, at) == before.is_too_late(visitor, at)
+  }
+}
+
+proof fn joining_keeps_final_days(before: History, after: History, event: Event, joined: Visit) {
+  require before.is_valid(), before.would_form(event.visitor, event.at, joined)
+  require after.joins_visits(before, event, joined), after.adds_event(before, event)
+  require not before.is_final(time.date(joined.start)), after.final_through == before.final_through
+  claim after.keeps_final_days(before)
+
+  dates_follow_times()
+}
+
 proof fn dates_follow_times() {
   claim every early: Moment, later: Moment {
     if early <= later { time.date(early) <= time.date(later) }

@@ -113,6 +113,34 @@ spec fn History.late_events_are_in_place(self) -> Bool {
   }
 }
 
+// ## Changes
+
+// Whether each event of `before` is still where it was, in the figures or under a final day.
+pub spec fn History.keeps_events(self, before: History) -> Bool {
+  every visitor: Visitor, at: Moment, name: EventName {
+    (if before.counts(visitor, at, name) { @counts(visitor, at, name) }) and every day: Date {
+      if before.lists_late(day, visitor, at, name) { @lists_late(day, visitor, at, name) }
+    }
+  }
+}
+
+// Whether the days that were final in `before` still are, with the same visits and events.
+pub spec fn History.keeps_final_days(self, before: History) -> Bool {
+  (every day: Date {
+    if before.is_final(day) { @is_final(day) }
+  })
+    and every visitor: Visitor, start: Moment {
+      if before.is_final(time.date(start)) {
+        @end_of(visitor, start) == before.end_of(visitor, start)
+          and every at: Moment, name: EventName {
+            if before.visit_covers(visitor, start, at) {
+              @counts(visitor, at, name) == before.counts(visitor, at, name)
+            }
+          }
+      }
+    }
+}
+
 // ## One arrival
 
 // Whether `joined` covers this time and the visits that are near it, and nothing more.
@@ -156,5 +184,15 @@ spec fn History.adds_late_event(self, before: History, event: Event, under: Date
     @lists_late(day, visitor, at, name)
       == (before.lists_late(day, visitor, at, name)
         or (day == under and Event { visitor, at, name } == event))
+  }
+}
+
+// Whether all of these events have been saved, and no others. Those that weren't too late count.
+spec fn History.adds_batch(self, before: History, events: [Event]) -> Bool {
+  every visitor: Visitor, at: Moment, name: EventName {
+    was_sent = events.has(Event { visitor, at, name })
+    @has_seen(visitor, at, name) == (before.has_seen(visitor, at, name) or was_sent)
+      and @counts(visitor, at, name)
+        == (before.counts(visitor, at, name) or (was_sent and not before.is_too_late(visitor, at)))
   }
 }

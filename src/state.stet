@@ -28,8 +28,14 @@ pub State is saved_state.Stored {
     tx.guard_rule("a funnel is never changed or removed", funnels_are_fixed)
     history.guard_final_days(before.history, after.history, edit tx)
 
-    // This never runs. It's proved of every change that the program can make.
+    // These never run. They're proved of every change that the program can make.
     proved require if before.history.is_valid() { after.history.is_valid() }
+    proved require if before.history.is_valid() { after.history.keeps_final_days(before.history) }
+    proved require every name: FunnelName {
+      if before.funnels.row(name) is some(funnel) { after.funnels.row(name) == funnel }
+    }
+
+    proved require after.history.keeps_events(before.history)
   }
 }
 

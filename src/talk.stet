@@ -74,10 +74,7 @@ fn respond(edit connection: listener.Connection, edit role: Role, tokens: Tokens
 }
 
 fn record(events: [Event]) -> Text {
-  arrivals = database.change(
-    rules.no_caller(),
-    (state, _) => events.map(event => state.history.record(event)),
-  )
+  arrivals = database.change(rules.no_caller(), (state, _) => state.history.record_batch(events))
   replies.receipt(arrivals)
 }
 
