@@ -16,11 +16,11 @@ fn are_different(steps: [EventName]) -> Bool {
 // since anyone can send a visit that's too long to hold in memory.
 pub type Progress {
   pub readonly times: List<Moment> = [],  // when it reached each step
-  steps: [EventName],
+  pub readonly steps: [EventName],
   now: Moment,
   // The steps that were taken at `now`. They're in order, whichever of them was given first.
   taken_now: List<EventName> = [],
-  events: ProofOnly<List<(EventName, Moment)>> = proof_only([]),
+  pub readonly events: ProofOnly<List<(EventName, Moment)>> = proof_only([]),
 }
   // **Order.** Each step that counts was taken, and no sooner than the one before it.
   claim @times.size <= @steps.size

@@ -5,6 +5,7 @@ part history_terms, history_proofs
 import time { Date }
 import server/saved_state
 import server/store
+import ./funnels { Progress }
 import ./names { EventName, Visitor }
 import ./periods { Period }
 import ./rejection { Rejection }
@@ -316,12 +317,58 @@ pub fn History.each_visit(self, period: Period, read: fn(Visitor, Visit)) {
   }
 }
 
-// Passes `read` each of a visit's events, in order of time.
-pub fn History.each_event(self, visitor: Visitor, visit: Visit, read: fn(EventName, Moment)) {
-  for row in @events.all().from((visitor, visit.start)).through((visitor, visit.end)) {
+// Returns the times at which a visit reached its steps.
+pub fn History.times_of_steps(
+  self,
+  steps: [EventName],
+  visitor: Visitor,
+  visit: Visit,
+) -> List<Moment> {
+  claim @is_path(result, steps, visitor, visit)
+
+  var progress = Progress(steps, visit.start)
+  for row in @events_of(visitor, visit) {
+    invariant progress.steps == steps
+    invariant every name: EventName, at: Moment {
+      progress.events.has((name, at))
+        == (@visit_has(visitor, visit, name, at) and not _rest.rows_left().has((visitor, at, name)))
+    }
+
     (_, at, name) = row.key()
-    read(name, at)
+    progress.add(name, at)
   }
+
+  progress.times
+}
+
+// A visit's events, in order of time.
+fn History.events_of(
+  self,
+  visitor: Visitor,
+  visit: Visit,
+) -> store.Iter<EventKey, Seen, store.OnDisk> {
+  claim not result.has_started and identical(result.rows_left(), result.plan.rows)
+  claim result.plan.is_exact and not result.plan.is_reversed and not result.plan.is_limited
+  claim every key: EventKey {
+    result.plan.rows.has(key)
+      == (key.0 == visitor and visit.start <= key.1 <= visit.end and @counts(visitor, key.1, key.2))
+  }
+
+  first: store.Prefix<EventKey> = (visitor, visit.start)
+  last: store.Prefix<EventKey> = (visitor, visit.end)
+  prove every at: Moment, name: EventName {
+    first.follows((visitor, at, name)) == (at < visit.start)
+  } by {
+    events_sort_by_time(visitor, visit.start, at, name)
+  }
+
+  prove every at: Moment, name: EventName {
+    (last.follows((visitor, at, name)) or last.covers((visitor, at, name))) == (at <= visit.end)
+  } by {
+    events_sort_by_time(visitor, visit.end, at, name)
+  }
+
+  @events.all().under(visitor).from(first).through(last)
 }
 
 // Passes `read` the name of each event that came too late for the period.

@@ -249,3 +249,14 @@ proof fn joining_keeps_visits_unbroken(
   require after.joins_visits(before, event, joined), after.adds_event(before, event)
   claim after.visits_are_unbroken()
 }
+
+// A walk's claims are about prefixes of keys, so this says what one means for an event's time.
+proof fn events_sort_by_time(visitor: Visitor, bound: Moment, at: Moment, name: EventName) {
+  claim event_prefix((visitor, bound)).covers((visitor, at, name)) == (at == bound)
+  claim event_prefix((visitor, bound)).follows((visitor, at, name)) == (at < bound)
+
+  prove not event_prefix((visitor, bound)).follows((visitor, bound, name))
+  prove if event_prefix((visitor, bound)).follows((visitor, at, name)) { at <= bound }
+}
+
+spec fn event_prefix(prefix: store.Prefix<EventKey>) -> store.Prefix<EventKey> { prefix }

@@ -196,3 +196,37 @@ spec fn History.adds_batch(self, before: History, events: [Event]) -> Bool {
         == (before.counts(visitor, at, name) or (was_sent and not before.is_too_late(visitor, at)))
   }
 }
+
+// ## Steps
+
+spec fn History.visit_has(
+  self,
+  visitor: Visitor,
+  visit: Visit,
+  name: EventName,
+  at: Moment,
+) -> Bool {
+  visit.start <= at <= visit.end and @counts(visitor, at, name)
+}
+
+// Whether these are the times at which the visit reached its steps. Each is the first time that its
+// step was taken in order, and the step after the last never was.
+pub spec fn History.is_path(
+  self,
+  times: [Moment],
+  steps: [EventName],
+  visitor: Visitor,
+  visit: Visit,
+) -> Bool {
+  times.size <= steps.size
+    and (every i in 0..times.size {
+      @visit_has(visitor, visit, steps[i], times[i]) and (i == 0 or times[i - 1] <= times[i])
+    })
+    and every i in 0..min(times.size + 1, steps.size) {
+      every at: Moment {
+        if @visit_has(visitor, visit, steps[i], at) and (i == 0 or times[i - 1] <= at) {
+          i < times.size and times[i] <= at
+        }
+      }
+    }
+}
