@@ -260,3 +260,10 @@ proof fn events_sort_by_time(visitor: Visitor, bound: Moment, at: Moment, name: 
 }
 
 spec fn event_prefix(prefix: store.Prefix<EventKey>) -> store.Prefix<EventKey> { prefix }
+
+proof fn late_events_sort_by_day(bound: Date, key: LateKey) {
+  claim late_prefix(bound).covers(key) == (key.0 == bound)
+  claim late_prefix(bound).follows(key) == (key.0 < bound)
+}
+
+spec fn late_prefix(prefix: store.Prefix<LateKey>) -> store.Prefix<LateKey> { prefix }

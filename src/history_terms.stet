@@ -82,6 +82,10 @@ pub spec fn History.lists_late(
   @late_events.row((day, visitor, at, name)) is not none
 }
 
+spec fn History.is_late_in(self, period: Period, key: LateKey) -> Bool {
+  period.first <= key.0 <= period.last and @late_events.row(key) is not none
+}
+
 spec fn History.has_seen(self, visitor: Visitor, at: Moment, name: EventName) -> Bool {
   @counts(visitor, at, name) or any day: Date { @lists_late(day, visitor, at, name) }
 }

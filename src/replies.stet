@@ -30,7 +30,7 @@ pub fn report(state: State, name: FunnelName, period: Period) -> Text {
 
 pub fn late(state: State, name: FunnelName, period: Period) -> Text {
   funnel = state.funnel(name)
-  tally = reports.late_tally(state, funnel, period)
+  tally = state.history.late_tally(funnel.steps, period)
   var lines = List<Text>()
   for number, step in funnel.steps { lines.push("{step} events={tally.by_step[number]}") }
   listing(lines, " events={tally.total}")

@@ -13,16 +13,3 @@ pub fn tally(state: State, funnel: Funnel, period: Period) -> Tally {
 
   tally
 }
-
-// The total includes the events that aren't one of the funnel's steps.
-pub data LateTally { total: Int, by_step: List<Int> }
-
-pub fn late_tally(state: State, funnel: Funnel, period: Period) -> LateTally {
-  var late = LateTally { total: 0, by_step: List.filled(funnel.steps.size, 0) }
-  state.history.each_late_name(period, name => {
-    late.total += 1
-    if funnel.steps.find(name) is some(step) { late.by_step[step] += 1 }
-  })
-
-  late
-}
