@@ -78,3 +78,13 @@ fn median(delays: [Duration]) -> Duration? {
   if delays.is_empty() { return none }
   delays.sorted()[(delays.size - 1) / 2]
 }
+
+pub proof fn there_is_one_median(one: Duration?, other: Duration?, delays: [Duration]) {
+  require is_median(one, delays), is_median(other, delays)
+  claim one == other
+
+  if one is some(a) and other is some(b) and a != b {
+    prove delays.count(delay => delay > min(a, b)) + delays.count(delay => delay < max(a, b))
+      >= delays.size
+  }
+}

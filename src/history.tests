@@ -37,6 +37,27 @@ test "visitors don't share visits, even if one token begins with the other" {
   expect history.visits.size() == 2
 }
 
+type Day = Int where -2 <= it <= 2
+type Offset = Int where -5 <= it <= 5  // quarters of an hour from midnight
+
+// The proofs about reports take this as given. Joining visits can move one to the day before.
+test "the index misses none of a period's visits" (
+  clicks: List<(Bool, Day, Offset)>,
+  one: Day,
+  other: Day,
+) {
+  var history = History()
+  for (is_ann, day, offset) in clicks {
+    _ = history.click(if is_ann { "ann" } else { "bob" }, minute(24 * 60 * day + 15 * offset))
+  }
+
+  (from, until) = (minute(24 * 60 * min(one, other)), minute(24 * 60 * (max(one, other) + 1)))
+  var listed = List<VisitKey>()
+  period = Period { first: time.date(from), last: time.date(until - 1us) }
+  history.each_visit(period, (visitor, visit) => listed.push((visitor, visit.start)))
+  expect listed.sorted() == history.visits.all().keys().filter(key => from <= key.1 < until)
+}
+
 const midnight = 24 * 60  // the first minute of the second day
 
 fn History.finalize_first_day(edit self) { @finalize(time.date(minute(0)), minute(midnight)) }

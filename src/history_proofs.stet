@@ -77,6 +77,36 @@ pub proof fn final_days_stay_kept(first: History, second: History, third: Histor
   claim third.keeps_final_days(first)
 }
 
+// The events within a visit decide when it reached its steps.
+pub proof fn a_visit_has_one_path(
+  one: History,
+  other: History,
+  steps: [EventName],
+  visitor: Visitor,
+  visit: Visit,
+  first: [Moment],
+  second: [Moment],
+) {
+  require one.is_path(first, steps, visitor, visit), other.is_path(second, steps, visitor, visit)
+  require every at: Moment, name: EventName {
+    if visit.start <= at <= visit.end {
+      one.counts(visitor, at, name) == other.counts(visitor, at, name)
+    }
+  }
+
+  claim first == second
+
+  prove every i in 0..first.size { i < second.size and first[i] == second[i] } by {
+    prove other.visit_has(visitor, visit, steps[i], first[i])
+    prove i < second.size and second[i] <= first[i]
+    prove one.visit_has(visitor, visit, steps[i], second[i])
+  }
+
+  if first.size < second.size {
+    prove one.visit_has(visitor, visit, steps[first.size], second[first.size])
+  }
+}
+
 // Which events are too late depends only on the final days.
 proof fn lateness_is_kept(before: History, after: History) {
   require after.keeps_final_days(before), after.final_through == before.final_through

@@ -2,7 +2,7 @@
 import ./history { Arrival }
 import ./names { FunnelName }
 import ./periods { Period }
-import ./reports
+import ./reports { Figures }
 import ./state { State }
 
 pub fn receipt(arrivals: [Arrival]) -> Text {
@@ -15,17 +15,19 @@ pub fn funnels(state: State) -> Text {
 }
 
 pub fn report(state: State, name: FunnelName, period: Period) -> Text {
-  funnel = state.funnel(name)
-  tally = reports.tally(state, funnel, period)
+  figures_text(reports.report(state.history, state.funnel(name).steps, period).figures)
+}
+
+fn figures_text(figures: Figures) -> Text {
   var lines = List<Text>()
-  for number, step in funnel.steps {
-    var line = "{step} visits={tally.reached[number]}"
-    if tally.typical_delay(number) is some(delay) { line.add(" median_ms={delay.ms()}") }
+  for step in figures.steps {
+    var line = "{step.name} visits={step.visits}"
+    if step.typical_delay is some(delay) { line.add(" median_ms={delay.ms()}") }
     lines.push(line)
   }
 
-  status = if state.history.is_final(period.last) { "final" } else { "provisional" }
-  listing(lines, " {status} visits={tally.visits}")
+  status = if figures.is_final { "final" } else { "provisional" }
+  listing(lines, " {status} visits={figures.visits}")
 }
 
 pub fn late(state: State, name: FunnelName, period: Period) -> Text {

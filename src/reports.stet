@@ -1,15 +1,89 @@
 // Works out a period's figures from its visits. Nothing is counted ahead of time, so a late event
 // has no totals to correct, and a new funnel covers the days before it was defined.
-import ./figures { Tally }
-import ./funnels { Funnel }
-import ./periods { Period }
-import ./state { State }
+part reports_proofs
 
-pub fn tally(state: State, funnel: Funnel, period: Period) -> Tally {
-  var tally = Tally(funnel.steps.size)
-  state.history.each_visit(period, (visitor, visit) => {
-    tally.add(state.history.times_of_steps(funnel.steps, visitor, visit))
+import time { Date }
+import ./figures { Tally }
+import ./history { History }
+import ./names { EventName, Visitor }
+import ./periods { Period }
+import ./visits { Visit }
+
+pub data StepFigures { name: EventName, visits: Int, typical_delay: Duration? }
+pub data Figures { is_final: Bool, visits: Int, steps: List<StepFigures> }
+
+pub data Report {
+  figures: Figures,
+  // The visits that it counted, and the times at which each reached its steps.
+  counted: ProofOnly<List<(Visitor, Visit)>>,
+  paths: ProofOnly<List<List<Moment>>>,
+}
+
+pub fn report(history: History, steps: [EventName], period: Period) -> Report {
+  // **The report.** Its figures are exactly those of the visits that it counted, each of which is a
+  // saved visit of the period. None is counted twice.
+  claim result.describes(history, steps, period)
+
+  // It's called final if every one of its days is, and only then.
+  claim result.figures.is_final == every day: Date {
+    if period.first <= day <= period.last { history.is_final(day) }
+  }
+
+  // No step shows more visits than the step before it, or than there are in all.
+  claim every i, step in result.figures.steps {
+    step.visits <= if i == 0 { result.figures.visits } else { result.figures.steps[i - 1].visits }
+  }
+
+  var draft = Draft { history, steps, period, tally: Tally(steps.size) }
+  history.each_visit(period, (visitor, visit) => draft.add(visitor, visit))
+
+  tally = draft.tally
+  by_step = List.filled_by(steps.size, i => {
+    StepFigures { name: steps[i], visits: tally.reached[i], typical_delay: tally.typical_delay(i) }
   })
 
-  tally
+  Report {
+    figures: Figures {
+      is_final: history.is_final(period.last),
+      visits: tally.visits,
+      steps: by_step,
+    },
+    counted: draft.counted,
+    paths: tally.paths,
+  }
+}
+
+// The index gives visits in this order: by the number of their day, and then by their key.
+type Place = (Int, Visitor, Moment)
+
+// A report that's part of the way through its visits.
+type Draft {
+  history: read History,
+  steps: [EventName],
+  period: Period,
+  tally: Tally,
+  last_place: Place? = none,
+  counted: ProofOnly<List<(Visitor, Visit)>> = proof_only([]),
+}
+  claim @tally.reached.size == @steps.size
+  claim are_visits_of(@counted, @history, @period)
+  claim are_paths_of(@tally.paths, @counted, @history, @steps)
+  claim every earlier in @counted { @last_place is some(last) and place_of(earlier) <= last }
+
+fn Draft.add(edit self, visitor: Visitor, visit: Visit) {
+  proved require @history.end_of(visitor, visit.start) == visit.end
+  claim @counted == old @counted + [(visitor, visit)]
+
+  // A proof doesn't know which visits an index on disk gives, so that's checked here.
+  day = time.date(visit.start)
+  place: Place = (day.day_number(), visitor, visit.start)
+  is_next = if @last_place is some(last) { last < place } else { true }
+  if not (is_next and @period.first <= day <= @period.last) {
+    panic("the index gives just the period's visits, in order")
+  }
+
+  prove every earlier in @counted { place_of(earlier) < place }
+  @last_place = place
+  @counted = proof_only(@counted + [(visitor, visit)])
+  @tally.add(@history.times_of_steps(@steps, visitor, visit))
 }

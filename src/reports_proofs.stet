@@ -1,0 +1,147 @@
+// What it means for a report to be right, and what follows for any two that are.
+part of reports
+
+spec fn is_visit_of(visitor: Visitor, visit: Visit, history: History, period: Period) -> Bool {
+  history.end_of(visitor, visit.start) == visit.end
+    and period.first <= time.date_of(visit.start) <= period.last
+}
+
+spec fn place_of(counted: (Visitor, Visit)) -> Place {
+  (visitor, visit) = counted
+  (time.epoch_day(time.date_of(visit.start)), visitor, visit.start)
+}
+
+spec fn are_visits_of(counted: [(Visitor, Visit)], history: History, period: Period) -> Bool {
+  (every (visitor, visit) in counted { is_visit_of(visitor, visit, history, period) })
+    and every j in 0..counted.size {
+      every i in 0..j { place_of(counted[i]) < place_of(counted[j]) }
+    }
+}
+
+spec fn are_paths_of(
+  paths: [List<Moment>],
+  counted: [(Visitor, Visit)],
+  history: History,
+  steps: [EventName],
+) -> Bool {
+  paths.size == counted.size
+    and every i in 0..paths.size { history.is_path(paths[i], steps, counted[i].0, counted[i].1) }
+}
+
+// Whether the figures are exactly those of the visits that it counted, and those are the period's.
+pub spec fn Report.describes(self, history: History, steps: [EventName], period: Period) -> Bool {
+  are_visits_of(@counted, history, period)
+    and are_paths_of(@paths, @counted, history, steps)
+    and @figures.is_final == history.is_final(period.last)
+    and @figures.visits == @counted.size
+    and @figures.steps.size == steps.size
+    and every i, step in @figures.steps {
+      step.name == steps[i]
+        and step.visits == figures.count_reaching(@paths, i)
+        and figures.is_median(step.typical_delay, figures.delays_before(@paths, i))
+    }
+}
+
+// Whether it counted every saved visit of the period. That's up to the store's index, of which a
+// proof knows nothing, so the rules below take it as given. It's tested in history.tests.
+pub spec fn Report.misses_none(self, history: History, period: Period) -> Bool {
+  every visitor: Visitor, visit: Visit {
+    if is_visit_of(visitor, visit, history, period) { @counted.has((visitor, visit)) }
+  }
+}
+
+// **Final figures.** Once a report has said "final", no later one for that period says anything
+// else.
+pub proof fn final_figures_never_change(
+  then: History,
+  now: History,
+  steps: [EventName],
+  period: Period,
+  first: Report,
+  second: Report,
+) {
+  require first.describes(then, steps, period), first.misses_none(then, period)
+  require second.describes(now, steps, period), second.misses_none(now, period)
+  require first.figures.is_final, now.keeps_final_days(then)
+  claim second.figures == first.figures
+
+  same_rows_give_same_figures(then, now, steps, period, first, second)
+}
+
+// **Any order.** The figures depend only on which events are counted, and not on how they arrived.
+pub proof fn events_decide_the_figures(
+  one: History,
+  other: History,
+  steps: [EventName],
+  period: Period,
+  first: Report,
+  second: Report,
+) {
+  require first.describes(one, steps, period), first.misses_none(one, period)
+  require second.describes(other, steps, period), second.misses_none(other, period)
+  require one.is_valid(), other.is_valid()
+  require every visitor: Visitor, at: Moment, name: EventName {
+    one.counts(visitor, at, name) == other.counts(visitor, at, name)
+  }
+
+  claim second.figures.visits == first.figures.visits
+    and second.figures.steps == first.figures.steps
+
+  history.events_decide_the_visits(one, other)
+  same_rows_give_same_figures(one, other, steps, period, first, second)
+}
+
+proof fn same_rows_give_same_figures(
+  one: History,
+  other: History,
+  steps: [EventName],
+  period: Period,
+  first: Report,
+  second: Report,
+) {
+  require first.describes(one, steps, period), first.misses_none(one, period)
+  require second.describes(other, steps, period), second.misses_none(other, period)
+  require every visitor: Visitor, start: Moment {
+    if period.first <= time.date_of(start) <= period.last {
+      one.end_of(visitor, start) == other.end_of(visitor, start)
+        and every at: Moment, name: EventName {
+          if one.visit_covers(visitor, start, at) {
+            one.counts(visitor, at, name) == other.counts(visitor, at, name)
+          }
+        }
+    }
+  }
+
+  claim second.figures.visits == first.figures.visits
+    and second.figures.steps == first.figures.steps
+
+  prove every item in first.counted { second.counted.has(item) } by {
+    prove is_visit_of(item.0, item.1, other, period)
+  }
+
+  prove every item in second.counted { first.counted.has(item) } by {
+    prove is_visit_of(item.0, item.1, one, period)
+  }
+
+  same_members_sorted(first.counted, second.counted, (a, b) => place_of(a) < place_of(b))
+  prove every i in 0..first.paths.size { first.paths[i] == second.paths[i] } by {
+    history.a_visit_has_one_path(
+      one,
+      other,
+      steps,
+      first.counted[i].0,
+      first.counted[i].1,
+      first.paths[i],
+      second.paths[i],
+    )
+  }
+
+  prove first.paths == second.paths
+  prove every i in 0..steps.size { first.figures.steps[i] == second.figures.steps[i] } by {
+    figures.there_is_one_median(
+      first.figures.steps[i].typical_delay,
+      second.figures.steps[i].typical_delay,
+      figures.delays_before(first.paths, i),
+    )
+  }
+}
