@@ -28,6 +28,16 @@ pub fn read_tokens() -> Tokens {
 }
 
 pub fn sign_in(socket: net.Conn, token: Str, tokens: Tokens) -> Role {
+  // The role is the one that this token is named after.
+  claim if succeeds {
+    any auth_throttle.verify_token_text(_, given, known) returned verdict {
+      given == token
+        and identical(known, tokens)
+        and verdict is :valid(name)
+        and name == result.name
+    }
+  }
+
   match auth_throttle.verify_token_text(socket, token, tokens) {
     :valid(name) => Role.from_name(name) else panic("read_tokens has checked the names")
     :invalid => fail Rejection.token

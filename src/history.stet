@@ -118,16 +118,7 @@ pub fn History.record(edit self, event: Event) -> Arrival {
   claim if (old self).is_valid() { @is_valid() }
 
   // **The answer.** An event that's new is accepted unless it's too late.
-  claim if (old self).is_valid() {
-    result
-      == if (old self).has_seen(event.visitor, event.at, event.name) {
-        Arrival.repeated
-      } else if (old self).is_too_late(event.visitor, event.at) {
-        Arrival.late
-      } else {
-        Arrival.accepted
-      }
-  }
+  claim if (old self).is_valid() { result == (old self).answer_to(event) }
 
   // It saves the event that it was given, in one place, and no other.
   claim if result is :accepted { @adds_event(old self, event) }

@@ -107,6 +107,18 @@ pub proof fn a_visit_has_one_path(
   }
 }
 
+// **Receipts.** What an app is told of an event doesn't depend on any other visitor's events.
+pub proof fn answer_hides_other_visitors(one: History, other: History, event: Event) {
+  require one.final_through == other.final_through
+  require every start: Moment {
+    one.end_of(event.visitor, start) == other.end_of(event.visitor, start)
+  }
+
+  require one.has_seen(event.visitor, event.at, event.name)
+    == other.has_seen(event.visitor, event.at, event.name)
+  claim one.answer_to(event) == other.answer_to(event)
+}
+
 // Which events are too late depends only on the final days.
 proof fn lateness_is_kept(before: History, after: History) {
   require after.keeps_final_days(before), after.final_through == before.final_through

@@ -147,6 +147,11 @@ pub spec fn History.keeps_final_days(self, before: History) -> Bool {
 
 // ## One arrival
 
+spec fn History.answer_to(self, event: Event) -> Arrival {
+  if @has_seen(event.visitor, event.at, event.name) { return :repeated }
+  if @is_too_late(event.visitor, event.at) { :late } else { :accepted }
+}
+
 // Whether `joined` covers this time and the visits that are near it, and nothing more.
 spec fn History.would_form(self, visitor: Visitor, at: Moment, joined: Visit) -> Bool {
   joined.start <= at <= joined.end

@@ -15,6 +15,10 @@ import ./access
 import ./state { database }
 import ./talk
 
+// There's no way to the saved data that goes round the checks of a request's role.
+claim never uses saved_state.Database.change except [talk.respond]
+claim never uses saved_state.Database.state except [talk.respond]
+
 data Options is cli.Cli {
   listen: net.Address,  // where clients connect
   data: cli.File?,      // the folder for the saved data (data by default)

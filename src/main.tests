@@ -214,6 +214,29 @@ test "an app can only send events, and a reader can also read" {
   })
 }
 
+test "an app's replies don't depend on the funnels or on other visitors" {
+  has_secrets = each(false, true)
+  with_server(() => {
+    if has_secrets {
+      expect send("team", "DEFINE secret land done") == "OK"
+      _ = send_events("team", ["ann 2020-03-01T23:50:00Z land", "ann 2020-03-02T10:00:00Z land"])
+    }
+
+    expect send("team", "FINALIZE 2020-03-01") == "OK"
+    requests = [
+      "FUNNELS",
+      "REPORT secret 2020-03-01",
+      "LATE secret 2020-03-01",
+      "DEFINE secret land",
+      "FINALIZE 9999-12-31",
+    ]
+    for request in requests { expect send("app", request) == "ERR denied" }
+
+    batch = ["an 2020-03-02T00:10:00Z done", "anne 2020-03-02T10:00:00Z land"]
+    expect send_events("app", batch) == "OK accepted=2 late=0 repeated=0"
+  })
+}
+
 test "a wrong token closes the connection" {
   with_server(() => {
     reply = write_bytes("stranger", "AUTH guess\nAUTH {team_token}\n", 1s)

@@ -6,14 +6,16 @@ import time
 import server/config { Tokens }
 import server/listener
 import server/rules
+import server/saved_state
 import server/store
 import ./access { Role }
 import ./funnels { Funnel }
+import ./history { History }
 import ./names { FunnelName }
 import ./protocol { BadEvent, BatchSize }
 import ./rejection { Rejection }
 import ./replies
-import ./state { database }
+import ./state { State, database }
 import ./visits { Event }
 
 const max_line_size = 4_096
@@ -25,6 +27,10 @@ pub const options: listener.Options = listener.Options {
 }
 
 pub fn handle_connection(edit connection: listener.Connection, tokens: Tokens) {
+  // A connection has no role but the one that its own token gave it.
+  claim before respond(_, as_role, _) { as_role is :app or access.sign_in returned as_role }
+  claim never uses saved_state.Store except [respond]
+
   var role = Role.app
   loop {
     connection.mark_idle()  // A shutdown doesn't wait for a connection that is between requests.
@@ -52,7 +58,14 @@ fn respond(edit connection: listener.Connection, edit role: Role, tokens: Tokens
   // role.
   claim before define(_, _) { old role is :team }
   claim before finalize(_) { old role is :team }
-  claim role == old role or access.sign_in returned _
+  claim before History.finalize(_, _, _) { old role is :team }
+  claim before State.define(_, _, _) { old role is :team }
+  claim role == old role
+    or any access.sign_in(_, _, known) returned given { identical(known, tokens) and given == role }
+
+  // **Reading.** Nothing is read for a connection that hasn't signed in, even to word a refusal.
+  claim if old role is :app { saved_state.Database<State>.state never called }
+  claim never uses saved_state.Store except [saved_state.Database.state, record, define, finalize]
 
   request = protocol.parse_request(connection.read_line(max_line_size))
   if not access.may_send(role, request) { fail Rejection.denied }
@@ -74,16 +87,35 @@ fn respond(edit connection: listener.Connection, edit role: Role, tokens: Tokens
 }
 
 fn record(events: [Event]) -> Text {
+  // A batch is confirmed only once it has been saved, all in one change. The reply says nothing
+  // but what became of its events.
+  claim saved_state.Database.change.calls.size == 1
+  claim if succeeds {
+    any History.record_batch(_, batch) returned arrivals {
+      batch == events and result == replies.receipt(arrivals)
+    }
+  }
+
+  claim if succeeds { saved_state.Database.change returned _ }
+
   arrivals = database.change(rules.no_caller(), (state, _) => state.history.record_batch(events))
   replies.receipt(arrivals)
 }
 
 fn define(name: FunnelName, funnel: Funnel) -> Text {
+  claim if succeeds {
+    saved_state.Database.change returned _ and State.define(_, name, funnel) returned _
+  }
+
   database.change(rules.no_caller(), (state, _) => state.define(name, funnel))
   "OK"
 }
 
 fn finalize(day: time.Date) -> Text {
+  claim if succeeds {
+    saved_state.Database.change returned _ and History.finalize(_, day, _) returned _
+  }
+
   database.change(rules.no_caller(), (state, tx) => state.history.finalize(day, tx.now))
   "OK"
 }
