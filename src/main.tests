@@ -1,6 +1,8 @@
 // These tests run the real main on a simulated network, disk and clock.
 import tasks
+import time
 import server/scenarios { close, power_loss, set_disk_fault, start, write_bytes }
+import ./model { Click, LongRounds, Model, model_funnels }
 
 with scenarios
 
@@ -249,6 +251,57 @@ test "the server doesn't start with a token that's for no role" {
   scenarios.run(main, autostart: false, settings: ["TOKENS=admin:{team_token}"], () => {
     result = scenarios.run_command("--listen 127.0.0.1:8090")
     expect result.exit_code == 2 and result.stderr.contains("named team or reader")
+  })
+}
+
+// ## Against the model
+
+fn day_text(day: Int) -> Text { "{time.date(Moment.epoch() + 24h * day)}" }
+
+// Sends the clicks as one batch, and checks the receipt.
+fn send_clicks(clicks: [Click], edit model: Model) {
+  var arrivals = List<Text>()
+  for click in clicks { arrivals.push(model.record(click).name) }
+  counts =
+    ["accepted", "late", "repeated"].map(kind => "{kind}={arrivals.count(name => name == kind)}")
+  lines =
+    clicks.map(click => "{click.person.name} {Moment.epoch() + 1us * click.at} {click.page.name}")
+  expect send("team", "EVENTS {lines.size}\n{lines.join("\n")}") == "OK {counts.join(" ")}"
+}
+
+// This covers what the proofs stop short of: reading the requests, and the store's own index.
+test "the whole server agrees with the model, through power failures" (rounds: LongRounds) {
+  set_time_limit(120s)
+  with_server(() => {
+    for (name, steps) in model_funnels {
+      expect send("team", "DEFINE {name} {steps.map(step => step.name).join(" ")}") == "OK"
+    }
+
+    var model = Model {}
+    for number, round in rounds {
+      clicks = round.all_clicks()
+      if not clicks.is_empty() { send_clicks(clicks, edit model) }
+      if round.then_finalize is some(day) {
+        expect send("team", "FINALIZE {day_text(day)}") == "OK"
+        model.finalize(day)
+      }
+
+      if number % 2 == 1 {
+        power_loss()
+        start([])
+        close("team")
+        sign_in("team")
+      }
+
+      (one, other) = round.asked
+      for (first, last) in [(min(one, other), max(one, other)), (-3, 4)] {
+        for (name, steps) in model_funnels {
+          asked = "{name} {day_text(first)} {day_text(last)}"
+          expect send("team", "REPORT {asked}") == model.report(steps, first, last)
+          expect send("team", "LATE {asked}") == model.late_report(steps, first, last)
+        }
+      }
+    }
   })
 }
 

@@ -1,97 +1,10 @@
-// Compares the server's replies with a slow model, which keeps one list of events and forms the
-// visits afresh for each question. Its times are in microseconds since 1970, and its days count
-// from then too.
+// Compares the replies with those of the slow model in model.tests.
 import time
 import ./funnels { Funnel }
+import ./model {
+  Click, LongRounds, Model, Page, Person, Spot, Stay, model_funnels, one_day, one_minute,
+}
 import ./visits { Event }
-
-const one_minute = 60_000_000
-const one_day = 24 * 60 * one_minute
-
-type Person = ann | bob
-type Page = land | form | done | help
-
-data Click { person: Person, at: Int, page: Page }
-
-// These share steps, and two of them disagree about the order.
-const model_funnels: List<(FunnelName, List<Page>)> = [
-  ("signup", [:land, :form, :done]),
-  ("backward", [:help, :done, :form, :land]),
-  ("single", [:form]),
-]
-
-// ## The model
-
-type Model { counted: List<Click> = [], late: List<(Click, Int)> = [], last_final_day: Int? = none }
-
-fn Model.is_final(self, day: Int) -> Bool { @last_final_day is some(last) and day <= last }
-
-fn visits_of(clicks: [Click]) -> List<List<Click>> {
-  var found = List<List<Click>>()
-  for click in clicks.sorted_by(click => (Int(click.person), click.at)) {
-    continues = found.last()?.last() is some(previous)
-      and previous.person == click.person
-      and click.at - previous.at <= 30 * one_minute
-    if continues { found[found.size - 1].push(click) } else { found.push([click]) }
-  }
-
-  found
-}
-
-fn day_of(visit: [Click]) -> Int { visit[0].at.floor_div(one_day) }
-
-fn Model.record(edit self, click: Click) -> Arrival {
-  if @counted.has(click) or @late.any(((other, _)) => other == click) { return :repeated }
-  if @last_final_day is not none {
-    with_it = visits_of(@counted + [click])
-    day = day_of(with_it.first_where(visit => visit.has(click)) else panic("it's in some visit"))
-    if @is_final(day) {
-      @late.push((click, day))
-      return :late
-    }
-  }
-
-  @counted.push(click)
-  :accepted
-}
-
-// Replays the visit, with simultaneous clicks in the funnel's order.
-fn times_of_steps(visit: [Click], steps: [Page]) -> List<Int> {
-  var times = List<Int>()
-  for click in visit.sorted_by(click => (click.at, steps.find(click.page) else 0)) {
-    if steps.get(times.size) == click.page { times.push(click.at) }
-  }
-
-  times
-}
-
-fn Model.report(self, steps: [Page], first: Int, last: Int) -> Text {
-  paths = visits_of(@counted)
-    .filter(visit => first <= day_of(visit) <= last)
-    .map(visit => times_of_steps(visit, steps))
-  status = if @is_final(last) { "final" } else { "provisional" }
-  var text = "OK {steps.size} {status} visits={paths.size}"
-  for number, step in steps {
-    reaching = paths.filter(path => path.size > number)
-    text.add("\n{step.name} visits={reaching.size}")
-    if number > 0 and not reaching.is_empty() {
-      delays = reaching.map(path => path[number] - path[number - 1]).sorted()
-      text.add(" median_ms={delays[delays.size.ceil_div(2) - 1].floor_div(1_000)}")
-    }
-  }
-
-  text
-}
-
-fn Model.late_report(self, steps: [Page], first: Int, last: Int) -> Text {
-  pages = @late.filter(((_, day)) => first <= day <= last).map(((click, _)) => click.page)
-  var text = "OK {steps.size} events={pages.size}"
-  for step in steps {
-    text.add("\n{step.name} events={pages.count(page => page == step)}")
-  }
-
-  text
-}
 
 // ## The real code
 
@@ -127,7 +40,7 @@ fn Pair.send(edit self, clicks: [Click]) {
 
 fn Pair.finalize(edit self, day: Int) {
   finalize(edit @state, day)
-  if not @model.is_final(day) { @model.last_final_day = day }
+  @model.finalize(day)
 }
 
 fn Pair.compare(self, first: Int, last: Int) {
@@ -182,48 +95,11 @@ test "nothing that arrives changes a final day's report" (
 
 // ## Several days, to the microsecond
 
-type Day = Int where -2 <= it <= 2  // Times before 1970 are negative, so they round the other way.
-type HalfHours = Int where -3 <= it <= 3
-
-// These put a silence just over or under the limit, and a delay between two milliseconds.
-table Nudge | micros: Int {
-  exact     | 0
-  sooner    | -1
-  later     | 1
-  half      | 500
-  nearly    | 999
-  long_past | 600_001_750
-}
-
-// A time near the midnight at which a day starts.
-data Spot { day: Day, half_hours: HalfHours, nudge: Nudge }
-
-fn Spot.at(self) -> Int {
-  one_day * @day + 30 * one_minute * @half_hours + @nudge.micros
-}
-
-// Someone asks for help every half hour, which makes one visit that lasts for days.
-data Stay { person: Person, start: Spot, is_over_two_days: Bool, is_sent_backward: Bool }
-
-fn Stay.clicks(self) -> List<Click> {
-  clicks = List.filled_by(if @is_over_two_days { 98 } else { 47 }, number => {
-    Click { person: @person, at: @start.at() + 30 * one_minute * number, page: :help }
-  })
-
-  if @is_sent_backward { clicks.reversed() } else { clicks }
-}
-
-type Spots = List<(Person, Spot, Page)> where it.size <= 24
-
-data LongRound { clicks: Spots, stay: Stay?, then_finalize: Day?, asked: (Day, Day) }
-type LongRounds = List<LongRound> where it.size <= 4
-
 test "every reply agrees with the model, over several days" (rounds: LongRounds) {
   set_time_limit(120s)
   var pair = Pair {}
   for round in rounds {
-    pair.send(round.clicks.map(((person, spot, page)) => Click { person, at: spot.at(), page }))
-    if round.stay is some(stay) { pair.send(stay.clicks()) }
+    pair.send(round.all_clicks())
     if round.then_finalize is some(day) { pair.finalize(day) }
 
     (one, other) = round.asked
