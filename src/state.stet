@@ -1,4 +1,5 @@
 // The saved data, and the rules that every change to it has to follow.
+import time { Date }
 import server/saved_state
 import server/store
 import ./funnels { Funnel }
@@ -19,7 +20,10 @@ pub const database = saved_state.Database<State>.new()
 
 pub fn State.new() -> State { State {} }
 
-pub proof fn new_state_is_valid() { claim State {}.history.is_valid() }
+pub proof fn new_state_is_valid() {
+  claim State {}.history.is_valid()
+  claim every day: Date { not State {}.history.is_final(day) }
+}
 
 pub State is saved_state.Stored {
   // This runs after every change, and nothing is saved if a rule is broken.
@@ -45,6 +49,14 @@ pub fn State.funnel(self, name: FunnelName) -> Funnel {
 
 // Repeating a definition is allowed, so that a client that got no reply can try again.
 pub fn State.define(edit self, name: FunnelName, funnel: Funnel) {
+  claim if succeeds { @funnels.row(name) == funnel }
+  claim succeeds
+    == if (old @funnels).row(name) is some(existing) {
+      existing == funnel
+    } else {
+      (old @funnels).size() < 1_000
+    }
+
   if @funnels.get(name) is some(existing) {
     if existing != funnel { fail Rejection.exists }
     return
