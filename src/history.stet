@@ -93,8 +93,6 @@ pub fn History.record_batch(edit self, events: [Event]) -> List<Arrival> {
 
   var arrivals = List<Arrival>()
   for done, event in events {
-    invariant arrivals.size == done and @final_through == old @final_through
-    invariant @keeps_events(old self)
     invariant if (old self).is_valid() {
       @is_valid() and @keeps_final_days(old self) and @adds_batch(old self, events[..done])
     }
@@ -106,7 +104,6 @@ pub fn History.record_batch(edit self, events: [Event]) -> List<Arrival> {
     } by {
       final_days_stay_kept(old self, before, self)
       lateness_is_kept(old self, before)
-      prove events[..done + 1] == events[..done] + [event]
     }
   }
 
@@ -319,7 +316,6 @@ pub fn History.times_of_steps(
 
   var progress = Progress(steps, visit.start)
   for row in @events_of(visitor, visit) {
-    invariant progress.steps == steps
     invariant every name: EventName, at: Moment {
       progress.events.has((name, at))
         == (@visit_has(visitor, visit, name, at) and not _rest.rows_left().has((visitor, at, name)))

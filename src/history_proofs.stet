@@ -15,8 +15,6 @@ pub proof fn event_is_in_one_visit(
       start == other
     }
   }
-
-  prove history.has_event_at(visitor, at)
 }
 
 // Two events with no long silence between them are never split into two visits.
@@ -42,10 +40,6 @@ pub proof fn events_decide_the_visits(one: History, other: History) {
   claim every visitor: Visitor, start: Moment {
     one.end_of(visitor, start) == other.end_of(visitor, start)
   } by {
-    prove every at: Moment {
-      one.has_event_at(visitor, at) == other.has_event_at(visitor, at)
-    }
-
     if one.end_of(visitor, start) is some(end) {
       has_the_same_visit(one, other, visitor, start, end)
     }
@@ -95,16 +89,6 @@ pub proof fn a_visit_has_one_path(
   }
 
   claim first == second
-
-  prove every i in 0..first.size { i < second.size and first[i] == second[i] } by {
-    prove other.visit_has(visitor, visit, steps[i], first[i])
-    prove i < second.size and second[i] <= first[i]
-    prove one.visit_has(visitor, visit, steps[i], second[i])
-  }
-
-  if first.size < second.size {
-    prove one.visit_has(visitor, visit, steps[first.size], second[first.size])
-  }
 }
 
 // **Receipts.** What an app is told of an event doesn't depend on any other visitor's events.
@@ -119,6 +103,8 @@ pub proof fn answer_hides_other_visitors(one: History, other: History, event: Ev
   claim one.answer_to(event) == other.answer_to(event)
 }
 
+// ## Lemmas for those rules, and for the claims in history.stet
+
 // Which events are too late depends only on the final days.
 proof fn lateness_is_kept(before: History, after: History) {
   require after.keeps_final_days(before), after.final_through == before.final_through
@@ -132,19 +118,11 @@ proof fn joining_keeps_final_days(before: History, after: History, event: Event,
   require after.joins_visits(before, event, joined), after.adds_event(before, event)
   require not before.is_final(time.date(joined.start)), after.final_through == before.final_through
   claim after.keeps_final_days(before)
-
-  dates_follow_times()
 }
 
 proof fn dates_follow_times() {
   claim every early: Moment, later: Moment {
     if early <= later { time.date(early) <= time.date(later) }
-  } by {
-    a = (early.ms() + 62_167_219_200_000) / 86_400_000 - 719_528
-    b = (later.ms() + 62_167_219_200_000) / 86_400_000 - 719_528
-    time.date_round_trip_from_day(a)
-    time.date_round_trip_from_day(b)
-    time.epoch_day_is_monotonic(time.date(later), time.date(early))
   }
 }
 
@@ -157,12 +135,10 @@ proof fn joined_visit_gives_the_day(history: History, event: Event, joined: Visi
 
   claim history.is_too_late(event.visitor, event.at) == history.is_final(time.date(joined.start))
 
-  dates_follow_times()
+  // Visits are apart, so at most one of those that have already started is near the event.
   prove every start: Moment {
     if history.would_continue(event.visitor, start, event.at) { start == joined.start }
   }
-
-  prove joined.start == event.at or history.would_continue(event.visitor, joined.start, event.at)
 }
 
 proof fn joining_keeps_late_events_in_place(
@@ -201,8 +177,6 @@ proof fn has_the_same_visit(
 
   claim other.end_of(visitor, start) == end
 
-  prove one.was_just_active(visitor, start, start)
-  prove other.has_event_at(visitor, start)
   prove every first: Moment {
     if other.visit_covers(visitor, first, start) and other.end_of(visitor, first) is some(last) {
       first == start and last == end
@@ -244,8 +218,6 @@ proof fn reaches_no_further(
     other.end_of(visitor, theirs.start) == theirs.end
   require mine.start <= theirs.end, theirs.start <= mine.end
   claim theirs.start <= mine.start and mine.end <= theirs.end
-
-  prove other.was_just_active(visitor, theirs.start, theirs.start)
 
   if mine.start < theirs.start {
     prove one.was_just_active(visitor, mine.start, theirs.start - 1us)

@@ -64,7 +64,6 @@ fn late_text(steps: [EventName], tally: LateTally) -> Text {
   claim result == late_reply(steps, tally)
 
   lines = List.filled_by(steps.size, i => "{steps[i]} events={tally.by_step[i]}")
-  prove lines.map(line => "\n{line}".bytes) == late_lines(steps, tally)
   prove lines.flat_map(line => "\n{line}".bytes) == late_lines(steps, tally).flat_map(line => line)
   listing(lines, " events={tally.total}")
 }

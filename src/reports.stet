@@ -82,7 +82,6 @@ fn Draft.add(edit self, visitor: Visitor, visit: Visit) {
     panic("the index gives just the period's visits, in order")
   }
 
-  prove every earlier in @counted { place_of(earlier) < place }
   @last_place = place
   @counted = proof_only(@counted + [(visitor, visit)])
   @tally.add(@history.times_of_steps(@steps, visitor, visit))

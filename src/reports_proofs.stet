@@ -115,14 +115,6 @@ proof fn same_rows_give_same_figures(
   claim second.figures.visits == first.figures.visits
     and second.figures.steps == first.figures.steps
 
-  prove every item in first.counted { second.counted.has(item) } by {
-    prove is_visit_of(item.0, item.1, other, period)
-  }
-
-  prove every item in second.counted { first.counted.has(item) } by {
-    prove is_visit_of(item.0, item.1, one, period)
-  }
-
   same_members_sorted(first.counted, second.counted, (a, b) => place_of(a) < place_of(b))
   prove every i in 0..first.paths.size { first.paths[i] == second.paths[i] } by {
     history.a_visit_has_one_path(
@@ -136,7 +128,6 @@ proof fn same_rows_give_same_figures(
     )
   }
 
-  prove first.paths == second.paths
   prove every i in 0..steps.size { first.figures.steps[i] == second.figures.steps[i] } by {
     figures.there_is_one_median(
       first.figures.steps[i].typical_delay,
