@@ -13,7 +13,8 @@
 4. An event that comes too late for the figures is tallied separately, and only once.
 5. Until a day is final, it makes no difference in what order events arrive, or how often. An event that bridges two visits makes them one.
 6. What the server has confirmed is never lost, and a batch is saved whole or not at all.
-7. Only the team can define steps or declare a day final.
+7. Only the team can define steps or declare a day final, and only the team and readers can see funnels or figures.
+8. A visitor's visits are more than 30 minutes apart, and each counted event is in exactly one of them. No event is counted that nobody sent.
 
 ## Other rules that a user would notice
 - Two events with the same visitor, time and name are one event. Times are kept to the microsecond.
@@ -23,4 +24,5 @@
 - An event is also late if it's dated in a final day but would have joined an open day's visit. That visit stays as it was.
 - A late event extends no visit, so it doesn't make the events after it late. If their day is open, they form a new visit.
 - A day that isn't final can lose visits as well as gain them, when two are joined or one turns out to have begun the day before.
+- A receipt needs no token, so anyone can learn from one which days are final. Someone who knows a visitor's token can also learn whether an event of theirs was already sent, or whether a final day's visit ran on past midnight.
 - A connection is closed after a minute of silence, or if one request takes over a minute to arrive.

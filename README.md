@@ -57,18 +57,43 @@ The second batch joined k3f9's two visits into one. The third came after the day
 - After `ERR down` or no reply, a write may or may not have been saved. Every request is safe to send again.
 
 ## What's proved
-- No step shows more visits than the step before it, and a visit adds one to just the steps that it reached.
-- Among the events that are read for a visit, a step counts if it was taken in order, and only then. Finding a day's visits and their events is only tested, as is the text of a reply.
-- The typical delay is a median of the delays that were collected. Collecting them is only tested.
-- A final day stays final, and recording an event never adds, extends, joins or removes one of its visits.
-- Every recorded event is kept, either for the figures or as a late arrival. A late one touches nothing that the figures come from. An event that's dated in a final day is never accepted, and any other is late only if it would have extended a final day's visit.
-- DEFINE and FINALIZE run only on a connection that has the team's role. That a token gives the right role, and who may read, are only tested.
+**Of the saved data,** when it's new and after every change that the server can make:
+- A visitor's visits are more than 30 minutes apart. Each starts and ends with an event, and has no silence of more than 30 minutes. Each counted event is in exactly one of them.
+- So the visits depend only on which events are counted, and not on the order that they came in.
+- A late event is in no figures, and is under just one day: the final day that it would have counted in.
+- A final day stays final, with the same visits and the same events in them. No event is dropped, and no funnel changes.
 
-The proofs about saved data assume that the store works as documented.
+**Of a write:**
+- A batch saves all of its events and no others, and neither their order nor repeats change which are saved or counted. A new event counts unless it's dated in a final day, or would have extended a final day's visit.
+- FINALIZE is accepted for any day that's over, and makes just that day and those before it final. DEFINE is accepted unless the name has other steps, or it's new and there are already 1,000 funnels.
+- A batch is one change to the store. It, DEFINE and FINALIZE succeed only once the store has confirmed the change.
 
-**Checked on every write,** which is refused if it would break one: a funnel never changes, a final day is never reopened, and neither its visits nor their events change. A report is worked out from only those.
+**Of a report,** down to the text of the reply:
+- No step shows more visits than the step before it.
+- Each count and median is exact for the visits that were read. A step counts if it's among the visit's saved events in order, and only then. Its delay runs from the step before.
+- It says `final` if every one of its days is, and only then.
+- If no visit is missed (see below), a final report is the same in every later state, and the counts and medians depend only on which events are counted.
+- LATE counts each of the period's late events once, in all and under its step.
 
-**Only tested:** that visits are split and joined correctly in any order of arrival, that repeats count once, and the late tallies, all against a slow model. So are races between clients, and that confirmed writes survive crashes, power failures and a full disk.
+**Of access:**
+- A connection gets a role only by sending a token that has that role's name. Only one with the team's role can define or finalize.
+- For a connection that hasn't signed in, the saved data is used only to record its events. Whether one is accepted, late or repeated doesn't depend on any other visitor's events.
+
+src/history_terms.stet and src/reports_proofs.stet define the terms that these claims use.
+
+### Where the proofs stop
+- **That a report misses none of its period's visits is only tested.** It finds them by an index on disk, which a proof can't see into.
+- They start from a request that has been parsed, and end with the text of its reply. Parsing it, passing it to the right function and sending the reply are only tested. So are the numbers in a batch's receipt, the listing of funnels, and that a reader or the team is let in.
+- They assume that the store and the check of tokens work as documented, and that the data folder was written by this server. Nothing checks the visits in a folder as it's opened.
+- They say nothing of time or memory, or of a request that's cut short.
+
+**Checked on every report,** which is abandoned if it's false: each visit that the index gives is in the period, and comes only once.
+
+**Checked on every write,** as well as proved: a funnel never changes, a final day is never reopened, and neither its visits nor their events change.
+
+**Tested against a slow model:** the replies to EVENTS, REPORT and LATE, from the whole server and through power failures. That has three funnels, visits that last for days, and times to the microsecond.
+
+**Only tested:** races between clients, that confirmed writes survive crashes, power failures and a full disk, and the largest requests.
 
 ## What it leaves out
 - There's no TLS, so put it behind a proxy that has it if tokens cross a network.

@@ -82,6 +82,7 @@ fn History.is_in_final_visit(self, visitor: Visitor, at: Moment) -> Bool {
 // What became of an event.
 pub type Arrival = accepted | late | repeated
 
+// Returns what became of each event.
 pub fn History.record_batch(edit self, events: [Event]) -> List<Arrival> {
   claim result.size == events.size and @final_through == old @final_through
   claim @keeps_events(old self)
@@ -297,7 +298,8 @@ fn History.last_two_visits(self, visitor: Visitor, limit: Moment) -> List<Visit>
 
 // ## Reading
 
-// Passes `read` each visit that started in the period.
+// Passes `read` each visit that started in the period. No claim can say that an index on disk
+// misses none, so only the tests would notice a slip here or in `add_keys`.
 pub fn History.each_visit(self, period: Period, read: fn(Visitor, Visit)) {
   for row in @visits.all_by(it => it.day).from(period.first).through(period.last) {
     (visitor, start) = row.key()
