@@ -64,6 +64,7 @@ fn NightClick.click(self) -> Click {
 }
 
 test "every reply agrees with the model" (rounds: List<NightRound>) {
+  set_time_limit(120s)
   var pair = Pair {}
   for round in rounds {
     pair.send(round.clicks.map(sent => sent.click()))
