@@ -1,0 +1,43 @@
+// Starts the built server and talks to it, for the scripts in this folder.
+import exec
+import net
+import time
+import server/listener
+
+const token: Literal = "team-0123456789abcdef"
+pub const midnight = time.Date { year: 2020, month: 3, day: 1 }.start_of_day()
+
+// Sends a request as the team, and panics unless the reply has these lines.
+pub fn expect_reply(port: net.Port, request: Str, expected: [Text]) {
+  socket = net.connect("127.0.0.1", port)
+  var connection = listener.wrap_outgoing(socket.id(), 60s)
+  connection.send("AUTH {token}\n{request}\n")
+  if connection.read_line(4_096) != "OK team" { panic("the token was refused") }
+  for line in expected {
+    reply = connection.read_line(4_096).utf8_lossy()
+    if reply != line { panic("expected {line}, but got {reply}") }
+  }
+}
+
+// Sends the largest batch, whose events are numbered from 1,000 times `batch`.
+pub fn send_batch(port: net.Port, batch: Int, event: fn(Int) -> Text) {
+  lines = List.filled_by(1_000, i => event(batch * 1_000 + i))
+  expect_reply(port, "EVENTS 1000\n{lines.join("\n")}", ["OK accepted=1000 late=0 repeated=0"])
+}
+
+pub fn start_server(port: net.Port, memory: Setting) -> exec.Child {
+  program = Env.get("PROGRAM") else panic("PROGRAM isn't set")
+  command = exec.any_program(program, ["--listen", "127.0.0.1:{port}"])
+  options = exec.Start {
+    output: :pipe,
+    error: :inherit,
+    settings: [
+      exec.EnvVar { name: "TOKENS", value: "team:{token}" },
+      exec.EnvVar { name: "STET_MEMORY", value: memory },
+    ],
+  }
+
+  :started(server) = exec.start(command, options) else panic("the server didn't start")
+  if Exec.stream(server, :output)?.next() is none { panic("the server didn't listen") }
+  server
+}

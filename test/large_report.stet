@@ -1,0 +1,27 @@
+// Checks that the built server can report on a day whose delays wouldn't all fit in its memory.
+import exec
+import settings
+import ./client { expect_reply, midnight, send_batch, start_server }
+
+const step_count = 32
+const visit_count = 32_000
+
+fn main() {
+  port = settings.port("PORT") else panic("PORT isn't set")
+  server = start_server(port, "32M")
+  steps = List.filled_by(step_count, i => "step{i}")
+  expect_reply(port, "DEFINE long {steps.join(" ")}", ["OK"])
+
+  // Visitor number n takes n milliseconds over each step.
+  for batch in 0..visit_count * step_count / 1_000 {
+    send_batch(port, batch, i => {
+      (visitor, step) = (i / step_count, i % step_count)
+      "visitor{visitor} {midnight + 1ms * visitor * step} {steps[step]}"
+    })
+  }
+
+  var report: List<Text> = ["OK 32 provisional visits=32000", "step0 visits=32000"]
+  for step in steps[1..] { report.push("{step} visits=32000 median_ms=15999") }
+  expect_reply(port, "REPORT long 2020-03-01", report)
+  if exec.stop(server, :term, 10s) is not :exited(0) { panic("the server didn't stop cleanly") }
+}
