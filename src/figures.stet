@@ -13,6 +13,9 @@ pub type Tally {
   claim every count in @reached { 0 <= count <= @visits }
   claim @visits >= 0 and @delays.size == @reached.size
 
+  // **Memory.** However many visits there are, it holds a limited number of delays for each step.
+  claim every kept in @delays { kept.size <= 131_072 }
+
   // The counts and the delays are those of the visits that were added.
   claim @visits == @paths.size
   claim every step in 0..@reached.size { @reached[step] == count_reaching(@paths, step) }
