@@ -38,6 +38,11 @@ Make each token from 16 random bytes. Then connect with any client that sends li
 
 The second batch joined k3f9's two visits into one. The third came after the day was final, so x7a2 still counts as having skipped the form.
 
+`stet test --scripts` runs the tests, apart from a slow one. To run that one after `stet build`:
+
+    stet build slow/large_report.stet --dev -o tmp/large_report
+    (export PROGRAM=$PWD/tmp/main PORT=7001; cd "$(mktemp -d)" && "$OLDPWD/tmp/large_report")
+
 ## The protocol
 | Request | Who | What it does |
 |-|-|-|
@@ -100,3 +105,4 @@ src/history_terms.stet and src/reports_proofs.stet define the terms that these c
 - Anyone who can connect can send events, since an app can't keep a secret. So they can skew an open day's figures, or fill the disk.
 - Events are kept for good, at about 150 bytes each. That's how a repeat is recognized, and how a new funnel covers the past.
 - A report reads every visit in its period, at about 70,000 a second, while the server goes on with other requests. With 3 million events saved, it took in about 13,000 a second.
+- A report keeps at most 131,072 delays, shared equally among its steps. If a step has more than its share, the period is read again, usually once, so that the median is still exact.

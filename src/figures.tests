@@ -1,9 +1,5 @@
-expect median([]) is none
-expect median([9s, 1s, 2s]) == 2s
-expect median([9s, 1s, 3s, 2s]) == 2s
-
 test "a step's delay is measured from the step before, in the visits that reached it" {
-  var tally = Tally(4)
+  var tally = Tally(4, 100)
   visits: List<List<Int>> = [[], [0], [0, 50], [100, 110, 112], [7, 27, 90]]
   for seconds in visits {
     tally.add(seconds.map(second => Moment.from_seconds(second)))

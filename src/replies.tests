@@ -30,6 +30,11 @@ fn finalize(edit state: State, day: Int) {
   state.history.finalize(date_of(day), Moment.epoch() + 24h * 100)
 }
 
+// With no room for delays, a median takes several passes, as it does in a very large period.
+fn report_in_passes(state: State, name: FunnelName, period: Period) -> Text {
+  figures_text(reports.report(state.history, state.funnel(name).steps, period, room: 0).figures)
+}
+
 // ## Both, side by side
 
 type Pair { state: State = new_state(), model: Model = Model {} }
@@ -46,6 +51,7 @@ fn Pair.finalize(edit self, day: Int) {
 fn Pair.compare(self, first: Int, last: Int) {
   for (name, steps) in model_funnels {
     expect report(@state, name, days(first, last)) == @model.report(steps, first, last)
+    expect report_in_passes(@state, name, days(first, last)) == @model.report(steps, first, last)
     expect late(@state, name, days(first, last)) == @model.late_report(steps, first, last)
   }
 }

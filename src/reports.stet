@@ -5,6 +5,7 @@ part reports_proofs
 import time { Date }
 import ./figures { Tally }
 import ./history { History }
+import ./medians { Room }
 import ./names { EventName, Visitor }
 import ./periods { Period }
 import ./visits { Visit }
@@ -19,7 +20,13 @@ pub data Report {
   paths: ProofOnly<List<List<Moment>>>,
 }
 
-pub fn report(history: History, steps: [EventName], period: Period) -> Report {
+// If the period has more delays than there's room for, its visits are read more than once.
+pub fn report(
+  history: History,
+  steps: [EventName],
+  period: Period,
+  room: Room = 131_072,
+) -> Report {
   // **The report.** Its figures are exactly those of the visits that it counted, each of which is a
   // saved visit of the period. None is counted twice.
   claim result.describes(history, steps, period)
@@ -34,8 +41,10 @@ pub fn report(history: History, steps: [EventName], period: Period) -> Report {
     step.visits <= if i == 0 { result.figures.visits } else { result.figures.steps[i - 1].visits }
   }
 
-  var draft = Draft { history, steps, period, tally: Tally(steps.size) }
-  history.each_visit(period, (visitor, visit) => draft.add(visitor, visit))
+  var draft = read_visits(history, steps, period, Tally(steps.size, room))
+  while not draft.tally.has_typical_delays() {
+    draft = read_visits(history, steps, period, draft.tally.next())
+  }
 
   tally = draft.tally
   by_step = List.filled_by(steps.size, i => {
@@ -69,6 +78,15 @@ type Draft {
   claim are_visits_of(@counted, @history, @period)
   claim are_paths_of(@tally.paths, @counted, @history, @steps)
   claim every earlier in @counted { @last_place is some(last) and place_of(earlier) <= last }
+
+fn read_visits(history: History, steps: [EventName], period: Period, take tally: Tally) -> Draft {
+  proved require tally.reached.size == steps.size and tally.paths == []
+  claim identical(result.history, history) and result.steps == steps and result.period == period
+
+  var draft = Draft { history, steps, period, tally }
+  history.each_visit(period, (visitor, visit) => draft.add(visitor, visit))
+  draft
+}
 
 fn Draft.add(edit self, visitor: Visitor, visit: Visit) {
   proved require @history.end_of(visitor, visit.start) == visit.end

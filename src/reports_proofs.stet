@@ -38,7 +38,7 @@ pub spec fn Report.describes(self, history: History, steps: [EventName], period:
     and every i, step in @figures.steps {
       step.name == steps[i]
         and step.visits == figures.count_reaching(@paths, i)
-        and figures.is_median(step.typical_delay, figures.delays_before(@paths, i))
+        and medians.is_median(step.typical_delay, figures.delays_before(@paths, i))
     }
 }
 
@@ -129,7 +129,7 @@ proof fn same_rows_give_same_figures(
   }
 
   prove every i in 0..steps.size { first.figures.steps[i] == second.figures.steps[i] } by {
-    figures.there_is_one_median(
+    medians.there_is_one_median(
       first.figures.steps[i].typical_delay,
       second.figures.steps[i].typical_delay,
       figures.delays_before(first.paths, i),

@@ -1,7 +1,8 @@
 // Checks that the built server can report on a day whose delays wouldn't all fit in its memory.
+// Under `stet test` it takes over a minute, so it isn't in test/. README.md says how to run it.
 import exec
 import settings
-import ./client { expect_reply, midnight, send_batch, start_server }
+import /test/client { expect_reply, midnight, send_batch, start_server }
 
 const step_count = 32
 const visit_count = 32_000
