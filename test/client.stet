@@ -1,18 +1,22 @@
 // Starts the built server and talks to it, for the scripts in this folder.
 import exec
 import net
+import tasks
 import time
 import server/listener
 
 const token: Literal = "team-0123456789abcdef"
 pub const midnight = time.Date { year: 2020, month: 3, day: 1 }.start_of_day()
 
-// Sends a request as the team, and panics unless the reply has these lines.
-pub fn expect_reply(port: net.Port, request: Str, expected: [Text]) {
+// Sends a request as the team, and panics unless the reply has these lines. A pause after signing
+// in lets many clients connect first, and then all ask at once.
+pub fn expect_reply(port: net.Port, request: Str, expected: [Text], pause: Duration = 0s) {
   socket = net.connect("127.0.0.1", port)
   var connection = listener.wrap_outgoing(socket.id(), 60s)
-  connection.send("AUTH {token}\n{request}\n")
+  connection.send("AUTH {token}\n")
   if connection.read_line(4_096) != "OK team" { panic("the token was refused") }
+  _ = tasks.sleep(pause)
+  connection.send("{request}\n")
   for line in expected {
     reply = connection.read_line(4_096).utf8_lossy()
     if reply != line { panic("expected {line}, but got {reply}") }

@@ -51,7 +51,9 @@ fn check_most_funnels(port: net.Port) {
   var listing: List<Text> = ["OK 1000"]
   listing.extend(funnels)
   listing.extend(["longest {steps}", "signup land form done"])
-  expect_reply(port, "FUNNELS", listing)
+
+  // These replies wouldn't fit in the server's memory all at once.
+  _ = tasks.map_index(150, _ => expect_reply(port, "FUNNELS", listing, pause: 1s))
 }
 
 fn main() {
