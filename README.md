@@ -58,7 +58,7 @@ The second batch joined k3f9's two visits into one. The third came after the day
 - A step counts at the first time that it's taken at or after the step before it. `median_ms` is the median delay between the two, rounded down. With an even number of visits, it's the shorter of the middle two.
 - In a listing, the number after `OK` says how many lines follow.
 - A rejected request gets `ERR word` and changes nothing. src/rejection.stet explains the words. A bad event is named by its place in the batch, as in `ERR time event=2`.
-- The server closes the connection after `ERR unknown`, `batch`, `token`, `busy` (too many connections or wrong tokens) and `long` (a line over 4,096 bytes).
+- The server closes the connection after `ERR unknown`, `batch`, `token`, `busy` (too many connections or wrong tokens, or no memory to spare) and `long` (a line over 4,096 bytes).
 - After `ERR down` or no reply, a write may or may not have been saved. Every request is safe to send again.
 
 ## What's proved

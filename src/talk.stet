@@ -20,6 +20,11 @@ import ./visits { Event }
 
 const max_line_size = 4_096
 
+// These reads can need more than a connection's share, so they wait until there's memory to spare.
+// The longest line is 2 KB, and it's copied on its way out.
+const memory_per_listed_funnel = 8 << 10
+const memory_per_report = 4 << 20  // its delays and bands, with room for their lists to grow
+
 pub const options: listener.Options = listener.Options {
   request_read_timeout: 60s,
   shutdown_timeout: 4s,
@@ -78,9 +83,14 @@ fn respond(edit connection: listener.Connection, edit role: Role, tokens: Tokens
     }
     :define(name, funnel) => define(name, funnel)
     :finalize(day) => finalize(day)
-    :list_funnels => replies.funnels(database.state())
-    :report(name, period) =>
+    :list_funnels => {
+      connection.reserve_memory(database.state().funnels.size() * memory_per_listed_funnel)
+      replies.funnels(database.state())
+    }
+    :report(name, period) => {
+      connection.reserve_memory(memory_per_report)
       store.read_state(database.state(), state => replies.report(state, name, period))
+    }
     :late(name, period) =>
       store.read_state(database.state(), state => replies.late(state, name, period))
   }
