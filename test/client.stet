@@ -8,13 +8,18 @@ import server/listener
 const token: Literal = "team-0123456789abcdef"
 pub const midnight = time.Date { year: 2020, month: 3, day: 1 }.start_of_day()
 
+pub fn sign_in(socket: net.Conn) -> listener.Connection {
+  var connection = listener.wrap_outgoing(socket.id(), 60s)
+  connection.send("AUTH {token}\n")
+  if connection.read_line(4_096) != "OK team" { panic("the team wasn't let in") }
+  connection
+}
+
 // Sends a request as the team, and panics unless the reply has these lines. A pause after signing
 // in lets many clients connect first, and then all ask at once.
 pub fn expect_reply(port: net.Port, request: Str, expected: [Text], pause: Duration = 0s) {
   socket = net.connect("127.0.0.1", port)
-  var connection = listener.wrap_outgoing(socket.id(), 60s)
-  connection.send("AUTH {token}\n")
-  if connection.read_line(4_096) != "OK team" { panic("the token was refused") }
+  var connection = sign_in(socket)
   _ = tasks.sleep(pause)
   connection.send("{request}\n")
   for line in expected {
