@@ -26,3 +26,4 @@
 - A day that isn't final can lose visits as well as gain them, when two are joined or one turns out to have begun the day before.
 - A receipt needs no token, so anyone can learn from one which days are final. Someone who knows a visitor's token can also learn whether an event of theirs was already sent, or whether a final day's visit ran on past midnight.
 - A connection is closed after a minute of silence, or if one request takes over a minute to arrive.
+- When the server is full, a newcomer takes the place of a connection that hasn't signed in, and has been silent for 5 seconds or sent under 16 KB of its request in that time.

@@ -21,14 +21,14 @@ import ./visits { Event }
 const max_line_size = 4_096
 
 // These reads can need more than a connection's share, so they wait until there's memory to spare.
-// The longest line is 2 KB, and it's copied on its way out.
-const memory_per_listed_funnel = 8 << 10
-const memory_per_report = 4 << 20  // its delays and bands, with room for their lists to grow
+const memory_per_listed_funnel = 8 << 10  // a line of 2 KB, which is copied on its way out
+const memory_per_report = 4 << 20         // its delays and bands, with room for their lists to grow
 
 pub const options: listener.Options = listener.Options {
   request_read_timeout: 60s,
   shutdown_timeout: 4s,
   memory_per_connection: 256 << 10,  // a full batch
+  evict_when_full: :any_idle,  // Otherwise anyone could keep every place by saying next to nothing.
 }
 
 pub fn handle_connection(edit connection: listener.Connection, tokens: Tokens) {
@@ -79,6 +79,7 @@ fn respond(edit connection: listener.Connection, edit role: Role, tokens: Tokens
     :events(count) => record(read_batch(edit connection, count))
     :sign_in(token) => {
       role = access.sign_in(connection.socket, token, tokens)
+      connection.evict_when_full = :unused  // It now keeps its place while it's idle.
       "OK {role.name}"
     }
     :define(name, funnel) => define(name, funnel)
