@@ -175,6 +175,16 @@ test "a final day's figures don't change, though the next day's do" {
   })
 }
 
+test "a day can be made final once it's over by the server's clock, and no sooner" {
+  with_server(() => {
+    today = time.date(Clock.now())
+    scenarios.move_clock(today.start_of_day() + 24h - 5s - Clock.now())
+    expect send("team", "FINALIZE {today}") == "ERR early"
+    scenarios.wait(5s)
+    expect send("team", "FINALIZE {today}") == "OK"
+  })
+}
+
 test "a late arrival is tallied once, under the day that it would have counted in" {
   with_server(() => {
     expect send("team", "DEFINE f land done") == "OK"

@@ -40,6 +40,11 @@ pub State is saved_state.Stored {
     }
 
     proved require after.history.keeps_events(before.history)
+
+    // No day becomes final while its visitors can still come.
+    proved require every day: Date {
+      if day >= time.date(tx.now) { after.history.is_final(day) == before.history.is_final(day) }
+    }
   }
 }
 
