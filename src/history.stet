@@ -111,7 +111,7 @@ pub fn History.record_batch(edit self, events: [Event]) -> List<Arrival> {
   arrivals
 }
 
-pub fn History.record(edit self, event: Event) -> Arrival {
+fn History.record(edit self, event: Event) -> Arrival {
   // **Visits.** They stay the runs of the counted events, whatever order those arrive in.
   claim if (old self).is_valid() { @is_valid() }
 

@@ -23,7 +23,7 @@ fn new_state() -> State {
 
 fn record(edit state: State, click: Click) -> Arrival {
   at = Moment.epoch() + 1us * click.at
-  state.history.record(Event { visitor: click.person.name, at, name: click.page.name })
+  state.history.record_batch([Event { visitor: click.person.name, at, name: click.page.name }])[0]
 }
 
 fn finalize(edit state: State, day: Int) {

@@ -68,6 +68,14 @@ fn respond(edit connection: listener.Connection, edit role: Role, tokens: Tokens
   claim role == old role
     or any access.sign_in(_, _, known) returned given { identical(known, tokens) and given == role }
 
+  // **Writes.** It records, defines or makes final only what this request asked for.
+  claim before History.record_batch(_, events) { read_batch returned events }
+  claim before State.define(_, name, funnel) {
+    protocol.parse_request returned :define(name, funnel)
+  }
+
+  claim before History.finalize(_, day, _) { protocol.parse_request returned :finalize(day) }
+
   // **Reading.** Nothing is read for a connection that hasn't signed in, even to word a refusal.
   claim if old role is :app { saved_state.Database<State>.state never called }
   claim never uses saved_state.Store except [saved_state.Database.state, record, define, finalize]
