@@ -5,7 +5,7 @@ import tasks
 import time
 import server/listener
 
-const token: Literal = "team-0123456789abcdef"
+pub const token: Literal = "team-0123456789abcdef"
 pub const midnight = time.Date { year: 2020, month: 3, day: 1 }.start_of_day()
 
 pub fn sign_in(socket: net.Conn) -> listener.Connection {

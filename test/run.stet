@@ -4,7 +4,8 @@ import exec
 import net
 import settings
 import tasks
-import ./client { expect_reply, midnight, send_batch, start_server }
+import server/listener
+import ./client { expect_reply, midnight, send_batch, start_server, token }
 
 fn longest_word(number: Int) -> Text { number.zero_pad(64) }
 
@@ -42,6 +43,28 @@ fn check_endless_visit(port: net.Port) {
   expect_reply(port, "REPORT longest 2020-03-02", report)
 }
 
+// Opens a connection for each request, sends them all, and returns when each was answered.
+fn times_of_replies(port: net.Port, requests: [Text]) -> List<MonotonicTime> {
+  sockets = requests.map(_ => net.connect("127.0.0.1", port))
+  for i, request in requests { _ = Net.write(sockets[i], request) }
+  tasks.map_index(requests.size, i => {
+    var connection = listener.wrap_outgoing(sockets[i].id(), 60s)
+    var reply = connection.read_line(4_096)
+    if reply == "OK team" { reply = connection.read_line(4_096) }
+    if not reply.starts_with("OK") { panic("a request was refused") }
+    Clock.monotonic()
+  })
+}
+
+fn check_apps_pass_a_report(port: net.Port) {
+  report = "AUTH {token}\nREPORT longest 2020-03-01 2020-03-02\n"
+  repeat = "EVENTS 1\nvisitor0 {midnight} land\n"
+  for _ in 0..5 {
+    times = times_of_replies(port, [report, repeat, repeat, repeat])
+    if times[1..].any(at => at > times[0]) { panic("an app had to wait for a long report") }
+  }
+}
+
 fn check_most_funnels(port: net.Port) {
   steps = List.filled_by(32, i => longest_word(i)).join(" ")
   funnels = List.filled_by(998, i => "{longest_word(i)} {steps}")
@@ -65,6 +88,7 @@ fn main() {
 
   second = start_server(port, "128M")
   check_endless_visit(port)
+  check_apps_pass_a_report(port)
   check_most_funnels(port)
   check_many_visits(port)
   if exec.stop(second, :term, 10s) is not :exited(0) { panic("the server didn't stop cleanly") }
