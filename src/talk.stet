@@ -28,6 +28,7 @@ pub const options: listener.Options = listener.Options {
   request_read_timeout: 60s,
   shutdown_timeout: 4s,
   memory_per_connection: 256 << 10,  // a full batch
+  queues_new_callers: false,  // An app would wait in that line for the whole of a long report.
   evict_when_full: :any_idle,  // Otherwise anyone could keep every place by saying next to nothing.
 }
 
