@@ -1,10 +1,12 @@
 # Notes
 
 ## Open questions about the spec
+- **Should apps need a key, or have a quota?** They have neither, since the spec names none and a limit would also turn away real batches. So anyone can add made-up visits to an open day or fill the disk, and nothing that they send can be removed.
+- **Should a receipt say which events were late or repeated?** It does, and needs no token. So anyone can learn from one which days are final. Someone who knows a visitor's token can also learn whether an event of theirs was already sent, or whether a final day's visit ran on past midnight. A bare `OK` would hide that.
 - **Who declares a period final, and how long is it?** A period is a UTC day, and the team declares it. Nothing becomes final by itself, because that can't be undone.
 - **How long is the inactivity that ends a visit?** More than 30 minutes. It isn't a setting, since the saved visits depend on it.
-- **Are two steps with the same time in order?** Yes. Nothing shows that they weren't, and a coarse clock would otherwise lose real progress.
-- **Which period has a visit that crosses midnight?** The day that it began. Once that day is final, an event that would extend the visit is a late arrival, even if its own day is still open.
+- **Are two steps with the same time in order?** Yes. Nothing shows that they weren't, and a coarse clock would otherwise lose real progress. So steps that were out of order within one tick of the app's clock, or within one microsecond, do count.
+- **Which period has a visit that crosses midnight?** The day that it began. Once that day is final, an event that would extend the visit is a late arrival, even if its own day is still open. So a FINALIZE just after midnight cuts off visits that are still going on, and the rest of one can count as a second visit.
 
 ## Rules that must always hold
 1. No step ever shows more visits than the step before it.
@@ -15,15 +17,16 @@
 6. What the server has confirmed is never lost, and a batch is saved whole or not at all.
 7. Only the team can define steps or declare a day final, and only the team and readers can see funnels or figures.
 8. A visitor's visits are more than 30 minutes apart, and each counted event is in exactly one of them. No event is counted that nobody sent.
+9. However many events a period has, its report needs only a few megabytes of memory, and apps don't wait for it.
 
 ## Other rules that a user would notice
-- Two events with the same visitor, time and name are one event. Times are kept to the microsecond.
+- Two events with the same visitor, time and name are one event. Times are kept to the microsecond, and a leap second counts as the next day's first.
 - An event's time is believed, even if it's in the future. It counts on the day that it gives.
 - Every event keeps a visit going, whether or not it's a step of any funnel.
 - A visit has no longest length, and counts once in a funnel however often it goes through it.
 - An event is also late if it's dated in a final day but would have joined an open day's visit. That visit stays as it was.
 - A late event extends no visit, so it doesn't make the events after it late. If their day is open, they form a new visit.
 - A day that isn't final can lose visits as well as gain them, when two are joined or one turns out to have begun the day before.
-- A receipt needs no token, so anyone can learn from one which days are final. Someone who knows a visitor's token can also learn whether an event of theirs was already sent, or whether a final day's visit ran on past midnight.
+- If requests are sent without waiting for their replies, a reply may be held back until the later ones are done.
 - A connection is closed after a minute of silence, or if one request takes over a minute to arrive.
 - When the server is full, a newcomer takes the place of a connection that hasn't signed in, and has been silent for 5 seconds or sent under 16 KB of its request in that time.

@@ -70,27 +70,30 @@ The second batch joined k3f9's two visits into one. The third came after the day
 
 **Of a write:**
 - A batch saves all of its events and no others, and neither their order nor repeats change which are saved or counted. A new event counts unless it's dated in a final day, or would have extended a final day's visit.
-- FINALIZE is accepted for any day that's over, and makes just that day and those before it final. DEFINE is accepted unless the name has other steps, or it's new and there are already 1,000 funnels.
+- A request records no event, defines no funnel and finalizes no day but those that it asked for.
+- No day becomes final before it's over by the server's clock. FINALIZE is accepted for any day that's over at the time that it's given, and makes just that day and those before it final. DEFINE is accepted unless the name has other steps, or it's new and there are already 1,000 funnels.
 - A batch is one change to the store. It, DEFINE and FINALIZE succeed only once the store has confirmed the change.
 
 **Of a report,** down to the text of the reply:
 - No step shows more visits than the step before it.
 - Each count and median is exact for the visits that were read. A step counts if it's among the visit's saved events in order, and only then. Its delay runs from the step before.
+- However many visits there are, it holds a limited number of delays for each step.
 - It says `final` if every one of its days is, and only then.
 - If no visit is missed (see below), a final report is the same in every later state, and the counts and medians depend only on which events are counted.
 - LATE counts each of the period's late events once, in all and under its step.
 
 **Of access:**
 - A connection gets a role only by sending a token that has that role's name. Only one with the team's role can define or finalize.
-- For a connection that hasn't signed in, the saved data is used only to record its events. Whether one is accepted, late or repeated doesn't depend on any other visitor's events.
+- For a connection that hasn't signed in, the saved data is reached only in the change that records its events. Whether one is accepted, late or repeated doesn't depend on any other visitor's events.
 
 src/history_terms.stet and src/reports_proofs.stet define the terms that these claims use.
 
 ### Where the proofs stop
 - **That a report misses none of its period's visits is only tested.** It finds them by an index on disk, which a proof can't see into.
 - They start from a request that has been parsed, and end with the text of its reply. Parsing it, passing it to the right function and sending the reply are only tested. So are the numbers in a batch's receipt, the listing of funnels, and that a reader or the team is let in.
+- They show that a write calls the right method inside a change. That the method is given the store's own data and time, and that the change has no other reason to refuse, is only tested.
 - They assume that the store and the check of tokens work as documented, and that the data folder was written by this server. Nothing checks the visits in a folder as it's opened.
-- They say nothing of time or memory, or of a request that's cut short.
+- Apart from a report's delays, they say nothing of memory. Nor do they cover time, or a request that's cut short. That the search for a median ends is only tested.
 
 **Checked on every report,** which is abandoned if it's false: each visit that the index gives is in the period, and comes only once.
 
@@ -98,11 +101,12 @@ src/history_terms.stet and src/reports_proofs.stet define the terms that these c
 
 **Tested against a slow model:** the replies to EVENTS, REPORT and LATE, from the whole server and through power failures. That has three funnels, visits that last for days, and times to the microsecond.
 
-**Only tested:** races between clients, that confirmed writes survive crashes, power failures and a full disk, and the largest requests.
+**Only tested:** races between clients, that confirmed writes survive crashes, power failures and a full disk, the largest requests, and that neither a long report nor a crowd of quiet connections holds up other clients.
 
 ## What it leaves out
 - There's no TLS, so put it behind a proxy that has it if tokens cross a network.
-- Anyone who can connect can send events, since an app can't keep a secret. So they can skew an open day's figures, or fill the disk.
+- Anyone who can connect can send events, since an app can't keep a secret. So they can skew an open day's figures, make its report slow, or fill the disk.
+- An address on the Internet can hold half of the connections by keeping them busy, and a private one can hold them all. So a proxy has to limit each client's connections itself.
 - Events are kept for good, at about 150 bytes each. That's how a repeat is recognized, and how a new funnel covers the past.
 - A report reads every visit in its period, at about 70,000 a second, while the server goes on with other requests. With 3 million events saved, it took in about 13,000 a second.
 - A report keeps at most 131,072 delays, shared equally among its steps. If a step has more than its share, the period is read again, usually once, so that the median is still exact.
