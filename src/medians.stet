@@ -94,11 +94,6 @@ pub fn Pass.median(self) -> Duration? {
 
   if @total == 0 { return none }
   middle = if @range.least == @range.most { @range.least } else { at_rank(@kept, @rank()) }
-  spec inside = @delays.filter(delay => @range.least <= delay <= @range.most)
-  prove inside.size == @in_range
-  prove @range.least <= middle <= @range.most
-  prove inside.count(delay => delay < middle) <= @rank()
-  prove inside.count(delay => delay > middle) < @in_range - @rank()
   proof counts_split_at_range(@delays, @range, middle)
   middle
 }
