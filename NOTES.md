@@ -1,25 +1,33 @@
 # Notes
 
 ## Open questions about the spec
-- **Should apps need a key, or have a quota?** They have neither, since the spec names none and a limit would also turn away real batches. So anyone can add made-up visits to an open day or fill the disk, and nothing that they send can be removed.
-- **Should a receipt say which events were late or repeated?** It does, and needs no token. So anyone can learn from one which days are final. Someone who knows a visitor's token can also learn whether an event of theirs was already sent, or whether a final day's visit ran on past midnight. A bare `OK` would hide that.
-- **Who declares a period final, and how long is it?** A period is a UTC day, and the team declares it. Nothing becomes final by itself, because that can't be undone.
-- **How long is the inactivity that ends a visit?** More than 30 minutes. It isn't a setting, since the saved visits depend on it.
-- **Are two steps with the same time in order?** Yes. Nothing shows that they weren't, and a coarse clock would otherwise lose real progress. So steps that were out of order within one tick of the app's clock, or within one microsecond, do count.
-- **Which period has a visit that crosses midnight?** The day that it began. Once that day is final, an event that would extend the visit is a late arrival, even if its own day is still open. So a FINALIZE just after midnight cuts off visits that are still going on, and the rest of one can count as a second visit.
+None.
 
 ## Rules that must always hold
-1. No step ever shows more visits than the step before it.
-2. Steps taken out of order don't count as progress, and steps taken in order always do.
+1. No step ever shows more visits than the step before it, or in FOLLOW more visitors.
+2. Steps taken out of order don't count as progress, and steps taken in order always do, in REPORT and in FOLLOW.
 3. Once a day is declared final, its figures never change.
 4. An event that comes too late for the figures is tallied separately, and only once.
 5. Until a day is final, it makes no difference in what order events arrive, or how often. An event that bridges two visits makes them one.
 6. What the server has confirmed is never lost, and a batch is saved whole or not at all.
 7. Only the team can define steps or declare a day final, and only the team and readers can see funnels or figures.
 8. A visitor's visits are more than 30 minutes apart, and each counted event is in exactly one of them. No event is counted that nobody sent.
-9. However many events a period has, its report needs only a few megabytes of memory, and apps don't wait for it.
+9. However many events a period or one visitor has, a REPORT or a FOLLOW needs only a few megabytes of memory, and apps don't wait for it.
+10. In FOLLOW, allowing more days or widening the period never lowers the number of visitors at any step.
+11. Once a FOLLOW has said `final`, the same request gets the same reply for good.
 
 ## Other rules that a user would notice
+- Apps need no key and have no quota. So anyone can add made-up visits to an open day or fill the disk, and nothing that they send can be removed.
+- A receipt says how many events were late or repeated, and needs no token. So anyone can learn from one which days are final. Someone who knows a visitor's token can also learn whether an event of theirs was already sent, or whether a final day's visit ran on past midnight.
+- The team declares UTC days final, and nothing becomes final by itself. FINALIZE has no waiting time, so it's accepted as soon as the day is over.
+- A visit ends after more than 30 minutes of silence. That isn't a setting, since the saved visits depend on it.
+- A visit belongs whole to the day that it began. Once that day is final, an event that would extend the visit is a late arrival, even if its own day is still open. So a FINALIZE just after midnight cuts off visits that are still going on, and the rest of one can count as a second visit.
+- Steps with the same time are in order. So steps that were out of order within one tick of the app's clock, or within one microsecond, do count.
+- Limiting each client's connections is a proxy's job.
+- In FOLLOW, a visitor makes one attempt for each day of the period on which one of their visits has the first step. It starts at the earliest such step, and runs through their visits of that day and of the `days` days after it, even those after the period. Late events count for nothing.
+- FOLLOW counts a visitor once, by their attempt that got furthest. Of those that got equally far, it uses the earliest.
+- A FOLLOW is `final` if the period's last day and the `days` days after it are all final. One that looks past 9999-12-31 never is.
+- A FOLLOW whose `days` isn't digits alone, or is over 30, gets `ERR args`, whatever else is wrong with it. Leading zeros are allowed.
 - Two events with the same visitor, time and name are one event. Times are kept to the microsecond, and a leap second counts as the next day's first.
 - An event's time is believed, even if it's in the future. It counts on the day that it gives.
 - Every event keeps a visit going, whether or not it's a step of any funnel.
