@@ -307,6 +307,13 @@ pub fn History.each_visit(self, period: Period, read: fn(Visitor, Visit)) {
   }
 }
 
+// Returns the visitor's first visit that started after this time.
+pub fn History.visit_after(self, visitor: Visitor, at: Moment) -> Visit? {
+  rows = @visits.all().under(visitor).after(some((visitor, at))).limit(1).to_list()
+  ((_, start), row) = try rows.first()
+  Visit { start, end: row.end }
+}
+
 // Returns the times at which a visit reached its steps.
 pub fn History.times_of_steps(
   self,

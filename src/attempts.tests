@@ -1,0 +1,69 @@
+import ./visits { Event }
+
+const signup: List<EventName> = ["land", "form", "done"]
+
+fn minute(number: Int) -> Moment { Moment.epoch() + 1m * number }
+
+const day = 24 * 60  // in minutes
+
+// Follows a visitor whose first event starts the period. Returns the minutes at which their
+// furthest attempt reached its steps, and the steps for which they came back.
+fn follow(clicks: [(EventName, Int)], days: Days, last_day: Int = 0) -> (List<Int>, List<Size>) {
+  var history = History()
+  for (name, number) in clicks {
+    _ = history.record_batch([Event { visitor: "ann", at: minute(number), name }])
+    _ = history.record_batch([Event { visitor: "anne", at: minute(number + 1), name: "done" }])
+  }
+
+  first = history.visit_after("ann", minute(-1)) else panic("there's a click")
+  period = Period { first: time.date(minute(0)), last: time.date(minute(last_day * day)) }
+  attempt = furthest(history, signup, period, days, "ann", first)
+  (attempt.times.map(at => at.seconds() / 60), attempt.returns)
+}
+
+test "a step is a return if it's in a later visit, however long the delay" {
+  expect follow([("land", 0), ("form", 30), ("done", 61)], 0) == ([0, 30, 61], [2])
+  expect follow([("land", 0), ("form", 31), ("done", 31)], 0) == ([0, 31, 31], [1])
+  expect follow([("land", 0), ("help", 30), ("form", 60)], 0) == ([0, 60], [])
+}
+
+test "a step that came too early counts when it's taken again" {
+  expect follow([("form", 0), ("land", 100), ("done", 200)], 0) == ([100], [])
+  expect follow([("land", 0), ("done", 100), ("form", 200), ("land", 300), ("done", 400)], 0)
+    == ([0, 200, 400], [1, 2])
+}
+
+test "an attempt takes in the whole of a visit that begins on its last day, and no later one" {
+  expect follow([("land", 0), ("help", 31 * day - 1), ("form", 31 * day + 5)], 30)
+    == ([0, 31 * day + 5], [1])
+  expect follow([("land", 0), ("form", 31 * day)], 30) == ([0], [])
+}
+
+test "an attempt is for the day that its visit began, even if the first step is after midnight" {
+  clicks: List<(EventName, Int)> = [("help", day - 1), ("land", day + 1), ("form", day + 100)]
+  expect follow(clicks, 0, last_day: 1) == ([day + 1], [])
+  expect follow(clicks, 1) == ([day + 1, day + 100], [1])
+}
+
+test "a first step after the period starts no attempt" {
+  expect follow([("help", 0), ("land", day), ("form", day + 1)], 5) == ([], [])
+}
+
+test "the furthest attempt is used, and of those the earliest" {
+  clicks: List<(EventName, Int)> = [("land", 0), ("land", day), ("form", 2 * day)]
+  expect follow(clicks, 0, last_day: 2) == ([0], [])
+  expect follow(clicks, 1, last_day: 2) == ([day, 2 * day], [1])
+  expect follow(clicks, 2, last_day: 2) == ([0, 2 * day], [1])
+}
+
+test "attempts that are at different steps each go on from their own" {
+  clicks: List<(EventName, Int)> = [
+    ("land", 0),
+    ("form", 1),
+    ("land", day),
+    ("form", day + 100),
+    ("done", 2 * day),
+  ]
+  expect follow(clicks, 1, last_day: 1) == ([day, day + 100, 2 * day], [1, 2])
+  expect follow(clicks, 2, last_day: 1) == ([0, 1, 2 * day], [2])
+}
