@@ -13,6 +13,7 @@ pub table may_send(role: Role, request: Request) -> Bool {
   :team   | _                         => true
   :reader | :list_funnels             => true
   :reader | :report(_, _)             => true
+  :reader | :follow(_, _, _)          => true
   :reader | :late(_, _)               => true
   _       | _                         => false
 }

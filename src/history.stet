@@ -307,6 +307,12 @@ pub fn History.each_visit(self, period: Period, read: fn(Visitor, Visit)) {
   }
 }
 
+// Whether this visit of the period is the visitor's first in it.
+pub fn History.is_first_in(self, period: Period, visitor: Visitor, visit: Visit) -> Bool {
+  @last_two_visits(visitor, visit.start)
+    .all(other => other.start == visit.start or time.date(other.start) < period.first)
+}
+
 // Returns the visitor's first visit that started after this time.
 pub fn History.visit_after(self, visitor: Visitor, at: Moment) -> Visit? {
   rows = @visits.all().under(visitor).after(some((visitor, at))).limit(1).to_list()

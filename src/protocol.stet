@@ -1,5 +1,6 @@
 // Parses what clients send. README.md lists the commands.
 import time { Date }
+import ./attempts { Days }
 import ./funnels { Funnel, Steps }
 import ./names { EventName, FunnelName, Visitor }
 import ./periods { Period }
@@ -16,6 +17,7 @@ pub type Request =
   | finalize(day: Date)
   | list_funnels
   | report(name: FunnelName, period: Period)
+  | follow(name: FunnelName, days: Days, period: Period)
   | late(name: FunnelName, period: Period)
 
 // Why a batch was rejected. Its events count from 1.
@@ -32,8 +34,13 @@ pub fn parse_request(line: [u8]) -> Request {
     ["FINALIZE", day] => :finalize(parse_day(day))
     ["FUNNELS"] => :list_funnels
     ["REPORT", name, ..] => :report(parse_funnel_name(name), parse_period(words[2..]))
+    ["FOLLOW", name, word, ..] => {
+      days = parse_days(word) else fail Rejection.args
+      :follow(parse_funnel_name(name), days, parse_period(words[3..]))
+    }
     ["LATE", name, ..] => :late(parse_funnel_name(name), parse_period(words[2..]))
-    ["AUTH" | "DEFINE" | "FINALIZE" | "FUNNELS" | "REPORT" | "LATE", ..] => fail Rejection.args
+    ["AUTH" | "DEFINE" | "FINALIZE" | "FUNNELS" | "REPORT" | "FOLLOW" | "LATE", ..] =>
+      fail Rejection.args
     else => fail Rejection.unknown
   }
 }
@@ -48,6 +55,8 @@ pub fn parse_event(line: [u8]) -> Event {
 }
 
 fn parse_batch_size(word: Str) -> BatchSize? { BatchSize.of(try word.parse_digits(10)) }
+
+fn parse_days(word: Str) -> Days? { Days.of(try word.parse_digits(10)) }
 
 fn parse_funnel(words: [Str]) -> Funnel {
   names = words.map(word => parse_event_name(word))

@@ -30,3 +30,15 @@ expect parse_request("REPORT f 2026-03-01") == parse_request("REPORT f 2026-03-0
 expect parse_request("REPORT f 2026-03-02 2026-03-01") fails :day
 expect parse_request("REPORT f 2026-02-30") fails :day
 expect parse_request("REPORT f") fails :args
+
+expect parse_request("FOLLOW f 30 2026-03-01") is :follow("f", 30, _)
+expect parse_request("FOLLOW f 007 2026-03-01") == parse_request("FOLLOW f 7 2026-03-01 2026-03-01")
+
+expect parse_request(
+  "FOLLOW f {each("31", "+1", "-0", "1.0", "1_0", "9".repeat(30))} 2026-03-01"
+) fails :args
+
+expect parse_request(each("FOLLOW", "FOLLOW f", "FOLLOW f 1", "FOLLOW f 1 a b c")) fails :args
+expect parse_request("FOLLOW é 31 2026-02-30") fails :args
+expect parse_request("FOLLOW é 1 2026-02-30") fails :name
+expect parse_request("FOLLOW f 1 2026-02-30") fails :day

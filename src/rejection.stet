@@ -1,7 +1,7 @@
 // Why a request was rejected. The client gets "ERR" and the case's name, and nothing has changed.
 pub type Rejection =
   | unknown  // The line isn't a command.
-  | args     // The command or an event has the wrong number of words.
+  | args     // The command or an event has the wrong number of words, or `days` isn't 0 to 30.
   | token    // The token isn't one of the server's.
   | busy     // This address has tried too many wrong tokens.
   | denied   // The connection's role doesn't allow the command.

@@ -1,4 +1,6 @@
 // The text of the replies that say more than OK.
+import ./attempts { Days }
+import ./follows
 import ./history { Arrival, History, LateTally }
 import ./names { EventName, FunnelName }
 import ./periods { Period }
@@ -42,6 +44,25 @@ fn step_text(step: StepFigures) -> Text {
 
   var line = "{step.name} visits={step.visits}"
   if step.typical_delay is some(delay) { line.add(" median_ms={delay.ms()}") }
+  line
+}
+
+pub fn follow(state: State, name: FunnelName, days: Days, period: Period) -> Text {
+  follow_text(follows.follow(state.history, state.funnel(name).steps, period, days))
+}
+
+fn follow_text(figures: follows.Figures) -> Text {
+  lines = figures.steps.map(step => follow_step_text(step))
+  status = if figures.is_final { "final" } else { "provisional" }
+  listing(lines, " {status} visitors={figures.visitors}")
+}
+
+fn follow_step_text(step: follows.StepFigures) -> Text {
+  var line = "{step.name} visitors={step.visitors}"
+  if step.typical_delay is some(delay) {
+    line.add(" returned={step.returned} median_ms={delay.ms()}")
+  }
+
   line
 }
 

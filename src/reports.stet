@@ -63,7 +63,19 @@ pub fn report(
 }
 
 // The index gives visits in this order: by the number of their day, and then by their key.
-type Place = (Int, Visitor, Moment)
+pub type Place = (Int, Visitor, Moment)
+
+// A proof doesn't know which visits an index on disk gives, so that's checked here.
+pub fn checked_place(visitor: Visitor, visit: Visit, period: Period, previous: Place?) -> Place {
+  day = time.date(visit.start)
+  place: Place = (day.day_number(), visitor, visit.start)
+  is_next = if previous is some(last) { last < place } else { true }
+  if not (is_next and period.first <= day <= period.last) {
+    panic("the index gives just the period's visits, in order")
+  }
+
+  place
+}
 
 // A report that's part of the way through its visits.
 type Draft {
@@ -92,15 +104,7 @@ fn Draft.add(edit self, visitor: Visitor, visit: Visit) {
   proved require @history.end_of(visitor, visit.start) == visit.end
   claim @counted == old @counted + [(visitor, visit)]
 
-  // A proof doesn't know which visits an index on disk gives, so that's checked here.
-  day = time.date(visit.start)
-  place: Place = (day.day_number(), visitor, visit.start)
-  is_next = if @last_place is some(last) { last < place } else { true }
-  if not (is_next and @period.first <= day <= @period.last) {
-    panic("the index gives just the period's visits, in order")
-  }
-
-  @last_place = place
+  @last_place = checked_place(visitor, visit, @period, @last_place)
   @counted = proof_only(@counted + [(visitor, visit)])
   @tally.add(@history.times_of_steps(@steps, visitor, visit))
 }

@@ -101,6 +101,10 @@ fn respond(edit connection: listener.Connection, edit role: Role, tokens: Tokens
       connection.reserve_memory(memory_per_report)
       store.read_state(database.state(), state => replies.report(state, name, period))
     }
+    :follow(name, days, period) => {
+      connection.reserve_memory(memory_per_report)
+      store.read_state(database.state(), state => replies.follow(state, name, days, period))
+    }
     :late(name, period) =>
       store.read_state(database.state(), state => replies.late(state, name, period))
   }
