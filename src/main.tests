@@ -455,6 +455,10 @@ test "the whole server agrees with the model, through power failures" (rounds: L
           asked = "{name} {day_text(first)} {day_text(last)}"
           expect send("team", "REPORT {asked}") == model.report(steps, first, last)
           expect send("team", "LATE {asked}") == model.late_report(steps, first, last)
+          for days in 0..=2 {
+            expect send("team", "FOLLOW {name} {days} {day_text(first)} {day_text(last)}")
+              == model.follow(steps, days, first, last)
+          }
         }
       }
     }
@@ -505,6 +509,27 @@ test "an event that races with FINALIZE is either in the figures or late" {
     expect declared == "OK\n{figures}"
     expect send("team", "REPORT f 2020-03-01") == figures
     expect send("team", "LATE f 2020-03-01").starts_with("OK 2 events={Int(is_late)}\n")
+  })
+}
+
+test "a return that races with FINALIZE is either in a final FOLLOW for good, or never" {
+  with_server(() => {
+    expect send("team", "DEFINE f land done") == "OK"
+    _ = send_events("team", [whole_visit[0]])
+    (receipt, declared) = simulate(
+      only: [],
+      () => tasks.all(
+        () => send_events("app", ["ann 2020-03-02T10:00:00Z done"]),
+        () => send("team", "FINALIZE 2020-03-02\nFOLLOW f 1 2020-03-01"),
+      ),
+    )
+
+    is_late = receipt == "OK accepted=0 late=1 repeated=0"
+    expect is_late or receipt == "OK accepted=1 late=0 repeated=0"
+    done = if is_late { "0" } else { "1 returned=1 median_ms=86400000" }
+    figures = "OK 2 final visitors=1\nland visitors=1\ndone visitors={done}"
+    expect declared == "OK\n{figures}"
+    expect send("team", "FOLLOW f 1 2020-03-01") == figures
   })
 }
 

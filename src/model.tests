@@ -90,6 +90,53 @@ pub fn Model.report(self, steps: [Page], first: Int, last: Int) -> Text {
   text
 }
 
+// Returns the clicks at which the attempt of that day reached its steps. The visits are one
+// person's.
+fn attempt_on(day: Int, days: Int, visits: [List<Click>], steps: [Page]) -> List<Click> {
+  var path = List<Click>()
+  for step in steps {
+    last_day = if path.is_empty() { day } else { day + days }
+    taken = visits
+      .filter(visit => day <= day_of(visit) <= last_day)
+      .flat_map(visit => visit)
+      .filter(click => click.page == step and path.all(before => before.at <= click.at))
+    path.push(taken.min_by(click => click.at) else break)
+  }
+
+  path
+}
+
+pub fn Model.follow(self, steps: [Page], days: Int, first: Int, last: Int) -> Text {
+  visits = visits_of(@counted)
+  var paths = List<List<Click>>()
+  for person in Person.all {
+    theirs = visits.filter(visit => visit[0].person == person)
+    tries = theirs
+      .map(visit => day_of(visit))
+      .filter(day => first <= day <= last)
+      .map(day => (day, attempt_on(day, days, theirs, steps)))
+    if tries.min_by(((day, path)) => (-path.size, day)) is some((_, path)) { paths.push(path) }
+  }
+
+  status = if @is_final(last + days) { "final" } else { "provisional" }
+  var text = "OK {steps.size} {status} visitors={paths.size}"
+  for number, step in steps {
+    reaching = paths.filter(path => path.size > number)
+    text.add("\n{step.name} visitors={reaching.size}")
+    if number > 0 and not reaching.is_empty() {
+      returned = reaching.count(path => {
+        not visits.any(visit => visit.has(path[number - 1]) and visit.has(path[number]))
+      })
+
+      delays = reaching.map(path => path[number].at - path[number - 1].at).sorted()
+      median = delays[delays.size.ceil_div(2) - 1].floor_div(1_000)
+      text.add(" returned={returned} median_ms={median}")
+    }
+  }
+
+  text
+}
+
 pub fn Model.late_report(self, steps: [Page], first: Int, last: Int) -> Text {
   pages = @late.filter(((_, day)) => first <= day <= last).map(((click, _)) => click.page)
   var text = "OK {steps.size} events={pages.size}"

@@ -35,6 +35,10 @@ fn report_in_passes(state: State, name: FunnelName, period: Period) -> Text {
   figures_text(reports.report(state.history, state.funnel(name).steps, period, room: 0).figures)
 }
 
+fn follow_in_passes(state: State, name: FunnelName, more: Days, period: Period) -> Text {
+  follow_text(follows.follow(state.history, state.funnel(name).steps, period, more, room: 0))
+}
+
 // ## Both, side by side
 
 type Pair { state: State = new_state(), model: Model = Model {} }
@@ -53,6 +57,16 @@ fn Pair.compare(self, first: Int, last: Int) {
     expect report(@state, name, days(first, last)) == @model.report(steps, first, last)
     expect report_in_passes(@state, name, days(first, last)) == @model.report(steps, first, last)
     expect late(@state, name, days(first, last)) == @model.late_report(steps, first, last)
+  }
+
+  for more in 0..=2 { @compare_follow(more, first, last) }
+}
+
+fn Pair.compare_follow(self, more: Days, first: Int, last: Int) {
+  for (name, steps) in model_funnels {
+    expected = @model.follow(steps, more, first, last)
+    expect follow(@state, name, more, days(first, last)) == expected
+    expect follow_in_passes(@state, name, more, days(first, last)) == expected
   }
 }
 
@@ -134,4 +148,32 @@ test "a visit that spans four days counts on the first, and so does what comes t
   for first in -2..=3 {
     for last in first..=3 { pair.compare(first, last) }
   }
+}
+
+// ## People who keep coming back
+
+type Week = Int where 0 <= it <= 9
+
+// The same click every day for a while, so that many attempts are open at once.
+data Habit { person: Person, page: Page, week: Week, spot: Spot, repeats: Days }
+
+type Habits = List<Habit> where it.size <= 12
+
+fn Habit.clicks(self) -> List<Click> {
+  List.filled_by(1 + @repeats, day => {
+    Click { person: @person, at: @spot.at() + one_day * (7 * @week + day), page: @page }
+  })
+}
+
+test "FOLLOW agrees with the model, over two months" (
+  habits: Habits,
+  more: Days,
+  first: Days,
+  length: Days,
+) {
+  set_time_limit(120s)
+  var pair = Pair {}
+  for habit in habits { pair.send(habit.clicks()) }
+  pair.compare_follow(more, first, first + length)
+  pair.compare_follow(30, -3, 40)
 }
