@@ -1,4 +1,6 @@
 // Follows one visitor through a funnel, from one visit to the next.
+part attempts_terms, attempts_proofs
+
 import time
 import ./history { History }
 import ./names { EventName, Visitor }
@@ -16,8 +18,7 @@ pub data Attempt {
 }
 
 // Returns the visitor's attempt that got furthest, and of those the earliest. `first` is their
-// first visit in the period. It holds one attempt for each of the last 31 days at most, and no
-// events.
+// first visit in the period. At most 31 attempts are open at once, and none keeps any events.
 pub fn furthest(
   history: History,
   steps: [EventName],
@@ -26,23 +27,41 @@ pub fn furthest(
   visitor: Visitor,
   first: Visit,
 ) -> Attempt {
+  spec trail = Trail { history, steps, visitor, days }
+  spec is_valid = history.is_valid() and is_first_visit(history, period, visitor, first)
+
+  // **Attempts.** Its steps were taken in order and within its days, each at the first chance. No
+  // other way of taking them gets further, or as far from an earlier day.
+  claim if is_valid { trail.is_furthest(result, period) }
+
   last_day = period.last.day_number()
   var best = Attempt { day: day_of(first) }, open = List<Attempt>(), next = some(first)
   while next is some(visit) and day_of(visit) <= last_day + days {
+    invariant if is_valid { trail.is_searched(period, open, best, next) }
+
+    spec was_open = open
     day = day_of(visit)
     open.retain(attempt => attempt.lasts_until(day, days))
+    spec kept = open
     if day <= last_day and not open.any(attempt => attempt.day == day) {
       open.push(Attempt { day })
     }
 
-    go_through_visit(edit open, history, steps, visitor, visit)
-    for attempt in open {
-      if attempt.beats(best) { best = attempt }
+    proof if is_valid {
+      visit_is_ready(trail, period, was_open, kept, open, best, visit)
     }
 
+    spec ready = open
+    go_through_visit(edit open, history, steps, visitor, visit)
     next = history.visit_after(visitor, visit.start)
+    proof if is_valid {
+      search_goes_on(trail, period, ready, open, best, visit, next)
+    }
+
+    best = best_of(best, open)
   }
 
+  proof if is_valid { search_ends(trail, period, open, best, next) }
   best
 }
 
@@ -50,6 +69,19 @@ fn day_of(visit: Visit) -> Int { time.date(visit.start).day_number() }
 
 fn Attempt.lasts_until(self, day: Int, days: Days) -> Bool {
   day - @day <= if @times.is_empty() { 0 } else { days }
+}
+
+fn best_of(so_far: Attempt, others: [Attempt]) -> Attempt {
+  claim is_best_of(result, so_far, others)
+
+  var best = so_far
+  for done, attempt in others {
+    invariant is_best_of(best, so_far, others[..done])
+
+    if attempt.beats(best) { best = attempt }
+  }
+
+  best
 }
 
 fn Attempt.beats(self, other: Attempt) -> Bool {
@@ -64,8 +96,23 @@ fn go_through_visit(
   visitor: Visitor,
   visit: Visit,
 ) {
+  claim open.size == old open.size
+  claim every i in 0..open.size {
+    went_on(history, steps, visitor, visit, (old open)[i], open[i])
+  }
+
   var onward_from = Map<Size, List<Moment>>()
-  for edit attempt in open {
+  for done, edit attempt in open {
+    invariant open.size == old open.size
+    invariant every i in 0..done {
+      went_on(history, steps, visitor, visit, (old open)[i], open[i])
+    }
+
+    invariant every i in done..open.size { open[i] == (old open)[i] }
+    invariant every from, times in onward_from {
+      from <= steps.size and history.is_path(times, steps[from..], visitor, visit)
+    }
+
     step = attempt.times.size
     if step == steps.size { continue }
     if not onward_from.has(step) {

@@ -309,13 +309,51 @@ pub fn History.each_visit(self, period: Period, read: fn(Visitor, Visit)) {
 
 // Whether this visit of the period is the visitor's first in it.
 pub fn History.is_first_in(self, period: Period, visitor: Visitor, visit: Visit) -> Bool {
+  claim if @end_of(visitor, visit.start) is not none {
+    result == every start: Moment {
+      if start < visit.start and @end_of(visitor, start) is not none {
+        time.date_of(start) < period.first
+      }
+    }
+  }
+
+  proof dates_follow_times()
   @last_two_visits(visitor, visit.start)
     .all(other => other.start == visit.start or time.date(other.start) < period.first)
 }
 
 // Returns the visitor's first visit that started after this time.
 pub fn History.visit_after(self, visitor: Visitor, at: Moment) -> Visit? {
-  rows = @visits.all().under(visitor).after(some((visitor, at))).limit(1).to_list()
+  claim if result is some(visit) {
+    at < visit.start and @end_of(visitor, visit.start) == visit.end
+  }
+
+  claim every start: Moment {
+    if at < start and @end_of(visitor, start) is not none {
+      result is some(visit) and visit.start <= start
+    }
+  }
+
+  walk = @visits.all().under(visitor).after(some((visitor, at))).limit(1)
+  spec plan = walk.plan
+  prove every start: Moment {
+    if at < start {
+      plan.rows.get((visitor, start)) == @visits.row((visitor, start))
+    }
+  }
+
+  prove every key: VisitKey {
+    if plan.rows.get(key) is some(row) {
+      key.0 == visitor and at < key.1 and @visits.row(key) == row
+    }
+  }
+
+  rows = walk.to_list()
+  prove every (key, row) in rows { key.0 == visitor and at < key.1 and @visits.row(key) == row }
+  prove every key: VisitKey {
+    if plan.rows.get(key) is not none { rows.size > 0 and rows[0].0 <= key }
+  }
+
   ((_, start), row) = try rows.first()
   Visit { start, end: row.end }
 }

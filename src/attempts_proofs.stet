@@ -1,0 +1,264 @@
+// Why `furthest` finds the furthest attempt.
+part of attempts
+
+// ## The search, part of the way through a visitor's visits
+
+spec fn comes_before(at: Moment, next: Visit?) -> Bool {
+  if next is some(visit) { at < visit.start } else { true }
+}
+
+spec fn is_past(day: Int, next: Visit?) -> Bool {
+  if next is some(visit) { day < day_at(visit.start) } else { true }
+}
+
+// Whether no visit before `next` would take the attempt any further.
+spec fn Trail.is_waiting(self, attempt: Attempt, next: Visit?) -> Bool {
+  size = attempt.times.size
+  every start: Moment, at: Moment {
+    if @offers(attempt.day, size, start, at) and comes_before(start, next) {
+      size > 0 and at < attempt.times[size - 1]
+    }
+  }
+}
+
+// Whether the attempt is right for the visits before `next`.
+spec fn Trail.is_open(self, attempt: Attempt, next: Visit?) -> Bool {
+  @is_right(attempt)
+    and @is_waiting(attempt, next)
+    and (every i in 0..attempt.times.size { comes_before(attempt.times[i], next) })
+    and if next is some(visit) { attempt.day <= day_at(visit.start) }
+}
+
+spec fn Trail.has_started(self, day: Int, next: Visit?) -> Bool {
+  any start: Moment, at: Moment { @offers(day, 0, start, at) and comes_before(start, next) }
+}
+
+// The state between two visits. Each attempt that has started is either still open, or over and no
+// better than `best`.
+spec fn Trail.is_searched(
+  self,
+  period: Period,
+  open: [Attempt],
+  best: Attempt,
+  next: Visit?,
+) -> Bool {
+  (if next is some(visit) {
+    @history.end_of(@visitor, visit.start) == visit.end
+      and time.epoch_day(period.first) <= day_at(visit.start)
+  })
+    and @is_right(best)
+    and is_day_of(period, best.day)
+    and (every attempt in open {
+      @is_open(attempt, next)
+        and is_day_of(period, attempt.day)
+        and (attempt.times.size == 0 or is_as_good(best, attempt))
+    })
+    and every day: Int {
+      if is_day_of(period, day) and @has_started(day, next) {
+        (is_past(day, next) and @cannot_beat(day, best))
+          or any attempt in open { attempt.day == day }
+      }
+    }
+}
+
+spec fn Trail.reaches(self, attempt: Attempt, visit: Visit) -> Bool {
+  day_at(visit.start) <= if attempt.times.size == 0 { attempt.day } else { attempt.day + @days }
+}
+
+// The state once the open attempts are just those that this visit counts for.
+spec fn Trail.is_ready(self, period: Period, open: [Attempt], best: Attempt, visit: Visit) -> Bool {
+  @is_searched(period, open, best, visit)
+    and (every attempt in open { @reaches(attempt, visit) })
+    and if is_day_of(period, day_at(visit.start)) {
+      any attempt in open { attempt.day == day_at(visit.start) }
+    }
+}
+
+spec fn Trail.is_next(self, visit: Visit, next: Visit?) -> Bool {
+  (if next is some(after) {
+    visit.start < after.start and @history.end_of(@visitor, after.start) == after.end
+  })
+    and every start: Moment {
+      if visit.start < start and @history.end_of(@visitor, start) is not none {
+        not comes_before(start, next)
+      }
+    }
+}
+
+spec fn is_best_of(best: Attempt, so_far: Attempt, others: [Attempt]) -> Bool {
+  (best == so_far or others.has(best))
+    and is_as_good(best, so_far)
+    and every other in others { is_as_good(best, other) }
+}
+
+// Whether `after` is `before`, with the steps that this visit takes it on to.
+spec fn went_on(
+  history: History,
+  steps: [EventName],
+  visitor: Visitor,
+  visit: Visit,
+  before: Attempt,
+  after: Attempt,
+) -> Bool {
+  size = before.times.size
+  after.day == before.day
+    and size <= steps.size
+    and size <= after.times.size
+    and after.times[..size] == before.times
+    and history.is_path(after.times[size..], steps[size..], visitor, visit)
+    and every i: Size {
+      after.returns.has(i) == (before.returns.has(i) or (i == size and 0 < size < after.times.size))
+    }
+}
+
+// ## Each part of the search keeps that true
+
+proof fn days_follow_times() {
+  claim every early: Moment, later: Moment {
+    if early <= later { day_at(early) <= day_at(later) }
+  }
+}
+
+// Taking each step at the first chance gets at least as far as any other way.
+proof fn first_times_get_furthest(trail: Trail, attempt: Attempt, other: Attempt, step: Int) {
+  require trail.has_first_times(attempt), trail.is_waiting(attempt, none)
+  require trail.took(other), other.day == attempt.day, 0 <= step < other.times.size
+  claim step < attempt.times.size and attempt.times[step] <= other.times[step]
+  decreases step
+
+  if step > 0 { first_times_get_furthest(trail, attempt, other, step - 1) }
+}
+
+proof fn finished_attempt_settles_its_day(trail: Trail, attempt: Attempt, best: Attempt) {
+  require trail.has_first_times(attempt), trail.is_waiting(attempt, none)
+  require attempt.times.size == 0 or is_as_good(best, attempt)
+  claim trail.cannot_beat(attempt.day, best)
+
+  prove every other: Attempt {
+    if other.day == attempt.day and other.times.size > 0 and trail.took(other) {
+      is_as_good(best, other)
+    }
+  } by {
+    first_times_get_furthest(trail, attempt, other, other.times.size - 1)
+  }
+}
+
+proof fn closing_loses_nothing(
+  trail: Trail,
+  period: Period,
+  open: [Attempt],
+  kept: [Attempt],
+  best: Attempt,
+  visit: Visit,
+) {
+  require trail.is_searched(period, open, best, visit), trail.days >= 0
+  require every attempt in kept { open.has(attempt) }
+  require every attempt in open {
+    if trail.reaches(attempt, visit) { kept.has(attempt) }
+  }
+
+  claim trail.is_searched(period, kept, best, visit)
+
+  days_follow_times()
+  prove every attempt in open {
+    if not trail.reaches(attempt, visit) { trail.cannot_beat(attempt.day, best) }
+  } by {
+    finished_attempt_settles_its_day(trail, attempt, best)
+  }
+}
+
+proof fn visit_is_ready(
+  trail: Trail,
+  period: Period,
+  was_open: [Attempt],
+  kept: [Attempt],
+  open: [Attempt],
+  best: Attempt,
+  visit: Visit,
+) {
+  spec day = day_at(visit.start)
+
+  require trail.is_searched(period, was_open, best, visit), trail.days >= 0
+  require every attempt in kept { was_open.has(attempt) and trail.reaches(attempt, visit) }
+  require every attempt in was_open {
+    if trail.reaches(attempt, visit) { kept.has(attempt) }
+  }
+
+  require if is_day_of(period, day) and not kept.any(attempt => attempt.day == day) {
+    open == kept + [Attempt { day }]
+  } else {
+    open == kept
+  }
+
+  claim trail.is_ready(period, open, best, visit)
+
+  closing_loses_nothing(trail, period, was_open, kept, best, visit)
+}
+
+proof fn attempt_goes_on(
+  trail: Trail,
+  before: Attempt,
+  after: Attempt,
+  visit: Visit,
+  next: Visit?,
+) {
+  require trail.history.is_valid(), trail.history.end_of(trail.visitor, visit.start) == visit.end
+  require trail.is_open(before, visit), trail.reaches(before, visit), trail.is_next(visit, next)
+  require went_on(trail.history, trail.steps, trail.visitor, visit, before, after), trail.days >= 0
+  claim trail.is_open(after, next)
+
+  days_follow_times()
+  spec size = before.times.size
+  prove every i in 0..size { after.times[i] == before.times[i] }
+  prove every i in size..after.times.size {
+    trail.offers(after.day, i, visit.start, after.times[i])
+  }
+
+  prove trail.took(after)
+  prove trail.has_first_times(after)
+  prove trail.has_right_returns(after)
+  prove trail.is_waiting(after, next)
+}
+
+proof fn search_goes_on(
+  trail: Trail,
+  period: Period,
+  ready: [Attempt],
+  open: [Attempt],
+  so_far: Attempt,
+  visit: Visit,
+  next: Visit?,
+) {
+  require trail.history.is_valid(), trail.days >= 0, trail.is_ready(period, ready, so_far, visit)
+  require open.size == ready.size, trail.is_next(visit, next)
+  require every i in 0..open.size {
+    went_on(trail.history, trail.steps, trail.visitor, visit, ready[i], open[i])
+  }
+
+  claim every best: Attempt {
+    if is_best_of(best, so_far, open) { trail.is_searched(period, open, best, next) }
+  } by {
+    days_follow_times()
+    prove every i in 0..open.size { trail.is_open(open[i], next) } by {
+      attempt_goes_on(trail, ready[i], open[i], visit, next)
+    }
+
+    prove every day: Int {
+      if trail.cannot_beat(day, so_far) { trail.cannot_beat(day, best) }
+    }
+  }
+}
+
+proof fn search_ends(trail: Trail, period: Period, open: [Attempt], best: Attempt, next: Visit?) {
+  require trail.is_searched(period, open, best, next), trail.days >= 0
+  require if next is some(visit) {
+    day_at(visit.start) > time.epoch_day(period.last) + trail.days
+  }
+
+  claim trail.is_furthest(best, period)
+
+  days_follow_times()
+  prove every attempt in open { trail.cannot_beat(attempt.day, best) } by {
+    finished_attempt_settles_its_day(trail, attempt, best)
+  }
+}
