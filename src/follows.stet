@@ -1,5 +1,8 @@
 // Works out how far a period's visitors got, following each from one visit to the next.
-import ./attempts { Attempt, Days }
+part follows_proofs
+
+import time { Date }
+import ./attempts { Attempt, Days, Trail }
 import ./figures { Tally }
 import ./history { History }
 import ./medians { Room }
@@ -11,6 +14,13 @@ import ./visits { Visit }
 pub data StepFigures { name: EventName, visitors: Int, returned: Int, typical_delay: Duration? }
 pub data Figures { is_final: Bool, visitors: Int, steps: List<StepFigures> }
 
+pub data Follow {
+  figures: Figures,
+  // The visitors that it counted, with their first visits in the period, and each one's attempt.
+  counted: ProofOnly<List<(Visitor, Visit)>>,
+  attempts: ProofOnly<List<Attempt>>,
+}
+
 // If the period has more delays than there's room for, its visitors are followed more than once.
 pub fn follow(
   history: History,
@@ -18,7 +28,21 @@ pub fn follow(
   period: Period,
   days: Days,
   room: Room = 131_072,
-) -> Figures {
+) -> Follow {
+  // **Following.** Its figures are exactly those of the furthest attempts of the visitors that it
+  // counted, each of whom has a visit in the period. None is counted twice.
+  claim if history.is_valid() { result.describes(history, steps, period, days) }
+  claim result.counted.all_distinct(counted => counted.0)
+
+  // It's called final if the period's last day and the `days` after it all are, and only then.
+  claim result.figures.is_final == are_final(history, period, days)
+
+  // No step shows more visitors than the step before it, or than there are in all.
+  claim every i, step in result.figures.steps {
+    step.visitors
+      <= if i == 0 { result.figures.visitors } else { result.figures.steps[i - 1].visitors }
+  }
+
   var draft = read_visitors(history, steps, period, days, Tally(steps.size, room))
   while not draft.tally.has_typical_delays() {
     draft = read_visitors(history, steps, period, days, draft.tally.next())
@@ -36,7 +60,11 @@ pub fn follow(
 
   // A day after the calendar's end is never final.
   is_final = period.last.plus_days(days) is some(last) and history.is_final(last)
-  Figures { is_final, visitors: tally.visits, steps: by_step }
+  Follow {
+    figures: Figures { is_final, visitors: tally.visits, steps: by_step },
+    counted: draft.counted,
+    attempts: draft.attempts,
+  }
 }
 
 // Figures that are part of the way through their visitors.
@@ -48,7 +76,19 @@ type Draft {
   tally: Tally,         // It's given each visitor's furthest attempt, as if that were one visit.
   returned: List<Int>,  // for each step, the number of visitors who came back for it
   last_place: Place? = none,
+  counted: ProofOnly<List<(Visitor, Visit)>> = proof_only([]),
+  attempts: ProofOnly<List<Attempt>> = proof_only([]),
 }
+  claim @tally.reached.size == @steps.size and @returned.size == @steps.size
+  claim @tally.paths == paths_of(@attempts) and @attempts.size == @counted.size
+  claim every step in 0..@returned.size { @returned[step] == count_returning(@attempts, step) }
+  claim are_visitors_of(@counted, @history, @period)
+  claim if @history.is_valid() {
+    are_furthest(@attempts, @counted, @history, @steps, @period, @days)
+  }
+  claim every earlier in @counted {
+    @last_place is some(last) and reports.place_of(earlier) <= last
+  }
 
 fn read_visitors(
   history: History,
@@ -57,6 +97,10 @@ fn read_visitors(
   days: Days,
   take tally: Tally,
 ) -> Draft {
+  proved require tally.reached.size == steps.size and tally.paths == []
+  claim identical(result.history, history) and result.steps == steps
+  claim result.period == period and result.days == days
+
   var draft = Draft { history, steps, period, days, tally, returned: List.filled(steps.size, 0) }
   history.each_visit(period, (visitor, visit) => draft.add(visitor, visit))
   draft
@@ -64,10 +108,20 @@ fn read_visitors(
 
 // A visitor is counted at their first visit in the period, so it needn't remember who it has seen.
 fn Draft.add(edit self, visitor: Visitor, visit: Visit) {
+  proved require @history.end_of(visitor, visit.start) == visit.end
+  claim @counted
+    == if attempts.is_first_visit(@history, @period, visitor, visit) {
+      old @counted + [(visitor, visit)]
+    } else {
+      old @counted
+    }
+
   @last_place = reports.checked_place(visitor, visit, @period, @last_place)
   if not @history.is_first_in(@period, visitor, visit) { return }
 
   attempt = attempts.furthest(@history, @steps, @period, @days, visitor, visit)
+  @counted = proof_only(@counted + [(visitor, visit)])
+  @attempts = proof_only(@attempts + [attempt])
   @tally.add(attempt.times)
-  for step in attempt.returns { @returned[step] += 1 }
+  for step in 0..@returned.size { @returned[step] += Int(attempt.returns.has(step)) }
 }

@@ -48,16 +48,31 @@ fn step_text(step: StepFigures) -> Text {
 }
 
 pub fn follow(state: State, name: FunnelName, days: Days, period: Period) -> Text {
-  follow_text(follows.follow(state.history, state.funnel(name).steps, period, days))
+  claim succeeds == (state.funnels.row(name) is not none)
+  claim if succeeds {
+    any follows.follow(history, steps, over, more) returned made {
+      identical(history, state.history)
+        and state.funnels.row(name)?.steps == steps
+        and over == period
+        and more == days
+        and result == follow_reply(made.figures)
+    }
+  }
+
+  follow_text(follows.follow(state.history, state.funnel(name).steps, period, days).figures)
 }
 
 fn follow_text(figures: follows.Figures) -> Text {
+  claim result == follow_reply(figures)
+
   lines = figures.steps.map(step => follow_step_text(step))
   status = if figures.is_final { "final" } else { "provisional" }
   listing(lines, " {status} visitors={figures.visitors}")
 }
 
 fn follow_step_text(step: follows.StepFigures) -> Text {
+  claim "\n".bytes + result.bytes == follow_line(step)
+
   var line = "{step.name} visitors={step.visitors}"
   if step.typical_delay is some(delay) {
     line.add(" returned={step.returned} median_ms={delay.ms()}")
@@ -111,6 +126,20 @@ spec fn step_line(step: StepFigures) -> [u8] {
     "\n{step.name} visits={step.visits} median_ms={delay.ms()}".bytes
   } else {
     "\n{step.name} visits={step.visits}".bytes
+  }
+}
+
+spec fn follow_reply(figures: follows.Figures) -> [u8] {
+  label = if figures.is_final { " final" } else { " provisional" }
+  "OK {figures.steps.size}{label} visitors={figures.visitors}".bytes
+    + figures.steps.flat_map(step => follow_line(step))
+}
+
+spec fn follow_line(step: follows.StepFigures) -> [u8] {
+  if step.typical_delay is some(delay) {
+    "\n{step.name} visitors={step.visitors} returned={step.returned} median_ms={delay.ms()}".bytes
+  } else {
+    "\n{step.name} visitors={step.visitors}".bytes
   }
 }
 

@@ -36,7 +36,9 @@ fn report_in_passes(state: State, name: FunnelName, period: Period) -> Text {
 }
 
 fn follow_in_passes(state: State, name: FunnelName, more: Days, period: Period) -> Text {
-  follow_text(follows.follow(state.history, state.funnel(name).steps, period, more, room: 0))
+  follow_text(
+    follows.follow(state.history, state.funnel(name).steps, period, more, room: 0).figures
+  )
 }
 
 // ## Both, side by side

@@ -6,12 +6,12 @@ spec fn is_visit_of(visitor: Visitor, visit: Visit, history: History, period: Pe
     and period.first <= time.date_of(visit.start) <= period.last
 }
 
-spec fn place_of(counted: (Visitor, Visit)) -> Place {
+pub spec fn place_of(counted: (Visitor, Visit)) -> Place {
   (visitor, visit) = counted
   (time.epoch_day(time.date_of(visit.start)), visitor, visit.start)
 }
 
-spec fn are_visits_of(counted: [(Visitor, Visit)], history: History, period: Period) -> Bool {
+pub spec fn are_visits_of(counted: [(Visitor, Visit)], history: History, period: Period) -> Bool {
   (every (visitor, visit) in counted { is_visit_of(visitor, visit, history, period) })
     and every j in 0..counted.size {
       every i in 0..j { place_of(counted[i]) < place_of(counted[j]) }
