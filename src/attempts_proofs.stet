@@ -1,5 +1,89 @@
-// Why `furthest` finds the furthest attempt.
+// How any two furthest attempts compare, and why `furthest` finds one.
 part of attempts
+
+// With more days or a wider period, a visitor gets at least as far.
+pub proof fn more_time_gets_as_far(
+  trail: Trail,
+  period: Period,
+  attempt: Attempt,
+  more: Int,
+  wider: Period,
+  other: Attempt,
+) {
+  require trail.is_furthest(attempt, period),
+    Trail { ..trail, days: more }.is_furthest(other, wider)
+  require trail.days <= more, wider.first <= period.first, period.last <= wider.last
+  claim attempt.times.size <= other.times.size
+
+  prove Trail { ..trail, days: more }.took(attempt)
+  prove is_day_of(wider, attempt.day)
+}
+
+// Whether the two have the same visits up to that day, with the same events in them.
+pub spec fn agree_through(one: History, other: History, day: Int) -> Bool {
+  every visitor: Visitor, start: Moment {
+    if day_at(start) <= day {
+      one.end_of(visitor, start) == other.end_of(visitor, start)
+        and every at: Moment, name: EventName {
+          if one.visit_covers(visitor, start, at) {
+            one.counts(visitor, at, name) == other.counts(visitor, at, name)
+          }
+        }
+    }
+  }
+}
+
+// Nothing after the period's last day and the `days` after it affects a visitor's figures.
+pub proof fn visits_decide_the_attempt(
+  trail: Trail,
+  history: History,
+  period: Period,
+  first: Attempt,
+  second: Attempt,
+) {
+  spec other = Trail { ..trail, history }
+
+  require trail.history.is_valid(), history.is_valid()
+  require trail.is_furthest(first, period), other.is_furthest(second, period), trail.days >= 0
+  require agree_through(trail.history, history, time.epoch_day(period.last) + trail.days)
+
+  claim first.times == second.times
+  claim every step: Size { first.returns.has(step) == second.returns.has(step) }
+
+  prove every day: Int, step: Int, start: Moment, at: Moment {
+    if is_day_of(period, day) {
+      trail.offers(day, step, start, at) == other.offers(day, step, start, at)
+    }
+  }
+
+  prove other.took(first) and trail.took(second)
+  prove first.times.size == second.times.size
+  if first.times.size > 0 {
+    prove first.day == second.day
+    prove trail.has_first_times(second)
+    prove every step in 0..first.times.size { first.times[step] == second.times[step] } by {
+      first_times_are_the_same(trail, first, second, step)
+    }
+
+    days_follow_times()
+    prove every step in 1..first.times.size {
+      trail.share_a_visit(first.times[step - 1], first.times[step])
+        == other.share_a_visit(first.times[step - 1], first.times[step])
+    }
+  }
+}
+
+proof fn first_times_are_the_same(trail: Trail, first: Attempt, second: Attempt, step: Int) {
+  require trail.took(first),
+    trail.has_first_times(first),
+    trail.took(second),
+    trail.has_first_times(second)
+  require first.day == second.day, 0 <= step < first.times.size, step < second.times.size
+  claim first.times[step] == second.times[step]
+  decreases step
+
+  if step > 0 { first_times_are_the_same(trail, first, second, step - 1) }
+}
 
 // ## The search, part of the way through a visitor's visits
 

@@ -56,3 +56,192 @@ pub spec fn Follow.describes(
         and medians.is_median(step.typical_delay, figures.delays_before(paths_of(@attempts), i))
     }
 }
+
+// Whether it counted every visitor who has a visit in the period. As with a report, that's up to
+// the store's index, so the rules below take it as given.
+pub spec fn Follow.misses_none(self, history: History, period: Period) -> Bool {
+  every visitor: Visitor, start: Moment {
+    if history.end_of(visitor, start) is not none
+        and attempts.is_day_of(period, attempts.day_at(start)) {
+      any counted in @counted { counted.0 == visitor }
+    }
+  }
+}
+
+// **More time.** Allowing more days, or widening the period, never lowers the number of visitors at
+// any step, or in all.
+pub proof fn more_time_never_lowers_a_step(
+  history: History,
+  steps: [EventName],
+  period: Period,
+  days: Days,
+  first: Follow,
+  wider: Period,
+  more: Days,
+  second: Follow,
+) {
+  require first.describes(history, steps, period, days)
+  require second.describes(history, steps, wider, more), second.misses_none(history, wider)
+  require days <= more, wider.first <= period.first, period.last <= wider.last
+  claim first.figures.visitors <= second.figures.visitors
+  claim every i in 0..steps.size {
+    first.figures.steps[i].visitors <= second.figures.steps[i].visitors
+  }
+
+  visitors_are_distinct(first.counted, history, period)
+  prove every i in 0..first.counted.size {
+    any j in 0..second.counted.size { first.counted[i].0 == second.counted[j].0 }
+  }
+
+  prove every i in 0..first.counted.size {
+    every j in 0..second.counted.size {
+      if first.counted[i].0 == second.counted[j].0 {
+        first.attempts[i].times.size <= second.attempts[j].times.size
+      }
+    }
+  } by {
+    attempts.more_time_gets_as_far(
+      Trail { history, steps, visitor: first.counted[i].0, days },
+      period,
+      first.attempts[i],
+      more,
+      wider,
+      second.attempts[j],
+    )
+  }
+
+  prove every step in -1..steps.size {
+    figures.count_reaching(paths_of(first.attempts), step)
+      <= figures.count_reaching(paths_of(second.attempts), step)
+  } by {
+    each_has_a_match(
+      first.counted,
+      paths_of(first.attempts),
+      second.counted,
+      paths_of(second.attempts),
+      step,
+    )
+  }
+
+  prove figures.count_reaching(paths_of(first.attempts), -1) == first.counted.size
+}
+
+// **Final figures.** Once a FOLLOW has said "final", no later one with the same request says
+// anything else.
+pub proof fn final_figures_never_change(
+  then: History,
+  now: History,
+  steps: [EventName],
+  period: Period,
+  days: Days,
+  first: Follow,
+  second: Follow,
+) {
+  require first.describes(then, steps, period, days), first.misses_none(then, period)
+  require second.describes(now, steps, period, days), second.misses_none(now, period)
+  require then.is_valid(), now.is_valid(), first.figures.is_final, now.keeps_final_days(then)
+  claim second.figures == first.figures
+
+  prove attempts.agree_through(then, now, time.epoch_day(period.last) + days)
+
+  same_visitors(then, now, period, first, second)
+  same_visitors(now, then, period, second, first)
+  same_members_sorted(
+    first.counted,
+    second.counted,
+    (a, b) => reports.place_of(a) < reports.place_of(b),
+  )
+  prove every i in 0..first.attempts.size {
+    first.attempts[i].times == second.attempts[i].times and every step: Size {
+      first.attempts[i].returns.has(step) == second.attempts[i].returns.has(step)
+    }
+  } by {
+    attempts.visits_decide_the_attempt(
+      Trail { history: then, steps, visitor: first.counted[i].0, days },
+      now,
+      period,
+      first.attempts[i],
+      second.attempts[i],
+    )
+  }
+
+  prove paths_of(first.attempts) == paths_of(second.attempts)
+  prove every i in 0..steps.size { first.figures.steps[i] == second.figures.steps[i] } by {
+    same_returns(first.attempts, second.attempts, i)
+    medians.there_is_one_median(
+      first.figures.steps[i].typical_delay,
+      second.figures.steps[i].typical_delay,
+      figures.delays_before(paths_of(first.attempts), i),
+    )
+  }
+}
+
+// ## Lemmas for those rules
+
+proof fn visitors_are_distinct(counted: [(Visitor, Visit)], history: History, period: Period) {
+  require are_visitors_of(counted, history, period)
+  claim counted.all_distinct(each => each.0)
+}
+
+// If each of some different visitors is among others, and gets as far there, no step has fewer.
+proof fn each_has_a_match(
+  some_of: [(Visitor, Visit)],
+  paths: [List<Moment>],
+  all_of: [(Visitor, Visit)],
+  longer: [List<Moment>],
+  step: Int,
+) {
+  require some_of.size == paths.size,
+    all_of.size == longer.size,
+    some_of.all_distinct(each => each.0)
+  require every i in 0..paths.size {
+    any j in 0..longer.size {
+      some_of[i].0 == all_of[j].0 and paths[i].size <= longer[j].size
+    }
+  }
+
+  claim figures.count_reaching(paths, step) <= figures.count_reaching(longer, step)
+  decreases paths.size
+
+  if paths.size > 0 {
+    last = paths.size - 1
+    if range_list(0, longer.size)
+          .first_where(j => some_of[last].0 == all_of[j].0 and paths[last].size <= longer[j].size)
+        is some(j) {
+      prove every i in 0..last {
+        every k in 0..longer.size {
+          if some_of[i].0 == all_of[k].0 {
+            k != j
+              and (if k < j {
+                all_of.without(j)[k] == all_of[k] and longer.without(j)[k] == longer[k]
+              } else {
+                all_of.without(j)[k - 1] == all_of[k] and longer.without(j)[k - 1] == longer[k]
+              })
+          }
+        }
+      }
+
+      each_has_a_match(some_of[..last], paths[..last], all_of.without(j), longer.without(j), step)
+    }
+  }
+}
+
+proof fn same_visitors(
+  one: History,
+  other: History,
+  period: Period,
+  first: Follow,
+  second: Follow,
+) {
+  require are_visitors_of(first.counted, one, period),
+    are_visitors_of(second.counted, other, period)
+  require second.misses_none(other, period),
+    attempts.agree_through(one, other, time.epoch_day(period.last))
+  claim every counted in first.counted { second.counted.has(counted) }
+}
+
+proof fn same_returns(one: [Attempt], other: [Attempt], step: Size) {
+  require one.size == other.size
+  require every i in 0..one.size { one[i].returns.has(step) == other[i].returns.has(step) }
+  claim count_returning(one, step) == count_returning(other, step)
+}
