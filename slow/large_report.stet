@@ -24,5 +24,12 @@ fn main() {
   var report: List<Text> = ["OK 32 provisional visits=32000", "step0 visits=32000"]
   for step in steps[1..] { report.push("{step} visits=32000 median_ms=15999") }
   expect_reply(port, "REPORT long 2020-03-01", report)
+
+  var follow: List<Text> = ["OK 32 provisional visitors=32000", "step0 visitors=32000"]
+  for step in steps[1..] {
+    follow.push("{step} visitors=32000 returned=0 median_ms=15999")
+  }
+
+  expect_reply(port, "FOLLOW long 30 2020-03-01", follow)
   if exec.stop(server, :term, 10s) is not :exited(0) { panic("the server didn't stop cleanly") }
 }

@@ -34,6 +34,28 @@ pub fn send_batch(port: net.Port, batch: Int, event: fn(Int) -> Text) {
   expect_reply(port, "EVENTS 1000\n{lines.join("\n")}", ["OK accepted=1000 late=0 repeated=0"])
 }
 
+// Opens a connection for each request, sends them all, and returns when each was answered.
+fn times_of_replies(port: net.Port, requests: [Text]) -> List<MonotonicTime> {
+  sockets = requests.map(_ => net.connect("127.0.0.1", port))
+  for i, request in requests { _ = Net.write(sockets[i], request) }
+  tasks.map_index(requests.size, i => {
+    var connection = listener.wrap_outgoing(sockets[i].id(), 60s)
+    var reply = connection.read_line(4_096)
+    if reply == "OK team" { reply = connection.read_line(4_096) }
+    if not reply.starts_with("OK") { panic("a request was refused") }
+    Clock.monotonic()
+  })
+}
+
+pub fn check_apps_pass_a_report(port: net.Port, request: Str) {
+  report = "AUTH {token}\n{request}\n"
+  repeat = "EVENTS 1\nvisitor0 {midnight} land\n"
+  for _ in 0..5 {
+    times = times_of_replies(port, [report, repeat, repeat, repeat])
+    if times[1..].any(at => at > times[0]) { panic("an app had to wait for a long report") }
+  }
+}
+
 pub fn start_server(port: net.Port, memory: Setting) -> exec.Child {
   program = Env.get("PROGRAM") else panic("PROGRAM isn't set")
   command = exec.any_program(program, ["--listen", "127.0.0.1:{port}"])

@@ -4,8 +4,7 @@ import exec
 import net
 import settings
 import tasks
-import server/listener
-import ./client { expect_reply, midnight, send_batch, start_server, token }
+import ./client { check_apps_pass_a_report, expect_reply, midnight, send_batch, start_server }
 
 fn longest_word(number: Int) -> Text { number.zero_pad(64) }
 
@@ -41,28 +40,10 @@ fn check_endless_visit(port: net.Port) {
   var report: List<Text> = ["OK 32 provisional visits=1", "{steps[0]} visits=1"]
   for step in steps[1..] { report.push("{step} visits=1 median_ms=1000") }
   expect_reply(port, "REPORT longest 2020-03-02", report)
-}
 
-// Opens a connection for each request, sends them all, and returns when each was answered.
-fn times_of_replies(port: net.Port, requests: [Text]) -> List<MonotonicTime> {
-  sockets = requests.map(_ => net.connect("127.0.0.1", port))
-  for i, request in requests { _ = Net.write(sockets[i], request) }
-  tasks.map_index(requests.size, i => {
-    var connection = listener.wrap_outgoing(sockets[i].id(), 60s)
-    var reply = connection.read_line(4_096)
-    if reply == "OK team" { reply = connection.read_line(4_096) }
-    if not reply.starts_with("OK") { panic("a request was refused") }
-    Clock.monotonic()
-  })
-}
-
-fn check_apps_pass_a_report(port: net.Port) {
-  report = "AUTH {token}\nREPORT longest 2020-03-01 2020-03-02\n"
-  repeat = "EVENTS 1\nvisitor0 {midnight} land\n"
-  for _ in 0..5 {
-    times = times_of_replies(port, [report, repeat, repeat, repeat])
-    if times[1..].any(at => at > times[0]) { panic("an app had to wait for a long report") }
-  }
+  var follow: List<Text> = ["OK 32 provisional visitors=1", "{steps[0]} visitors=1"]
+  for step in steps[1..] { follow.push("{step} visitors=1 returned=0 median_ms=1000") }
+  expect_reply(port, "FOLLOW longest 30 2020-03-02", follow)
 }
 
 fn check_most_funnels(port: net.Port) {
@@ -88,7 +69,7 @@ fn main() {
 
   second = start_server(port, "128M")
   check_endless_visit(port)
-  check_apps_pass_a_report(port)
+  check_apps_pass_a_report(port, "REPORT longest 2020-03-01 2020-03-02")
   check_most_funnels(port)
   check_many_visits(port)
   if exec.stop(second, :term, 10s) is not :exited(0) { panic("the server didn't stop cleanly") }
