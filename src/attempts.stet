@@ -75,9 +75,7 @@ fn best_of(so_far: Attempt, others: [Attempt]) -> Attempt {
   claim is_best_of(result, so_far, others)
 
   var best = so_far
-  for done, attempt in others {
-    invariant is_best_of(best, so_far, others[..done])
-
+  for attempt in others {
     if attempt.beats(best) { best = attempt }
   }
 
@@ -102,13 +100,7 @@ fn go_through_visit(
   }
 
   var onward_from = Map<Size, List<Moment>>()
-  for done, edit attempt in open {
-    invariant open.size == old open.size
-    invariant every i in 0..done {
-      went_on(history, steps, visitor, visit, (old open)[i], open[i])
-    }
-
-    invariant every i in done..open.size { open[i] == (old open)[i] }
+  for edit attempt in open {
     invariant every from, times in onward_from {
       from <= steps.size and history.is_path(times, steps[from..], visitor, visit)
     }

@@ -60,10 +60,7 @@ pub proof fn visits_decide_the_attempt(
   prove first.times.size == second.times.size
   if first.times.size > 0 {
     prove first.day == second.day
-    prove trail.has_first_times(second)
-    prove every step in 0..first.times.size { first.times[step] == second.times[step] } by {
-      first_times_are_the_same(trail, first, second, step)
-    }
+    prove every step in 0..first.times.size { first.times[step] == second.times[step] }
 
     days_follow_times()
     prove every step in 1..first.times.size {
@@ -71,18 +68,6 @@ pub proof fn visits_decide_the_attempt(
         == other.share_a_visit(first.times[step - 1], first.times[step])
     }
   }
-}
-
-proof fn first_times_are_the_same(trail: Trail, first: Attempt, second: Attempt, step: Int) {
-  require trail.took(first),
-    trail.has_first_times(first),
-    trail.took(second),
-    trail.has_first_times(second)
-  require first.day == second.day, 0 <= step < first.times.size, step < second.times.size
-  claim first.times[step] == second.times[step]
-  decreases step
-
-  if step > 0 { first_times_are_the_same(trail, first, second, step - 1) }
 }
 
 // ## The search, part of the way through a visitor's visits
@@ -243,7 +228,6 @@ proof fn closing_loses_nothing(
 
   claim trail.is_searched(period, kept, best, visit)
 
-  days_follow_times()
   prove every attempt in open {
     if not trail.reaches(attempt, visit) { trail.cannot_beat(attempt.day, best) }
   } by {

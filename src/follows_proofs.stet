@@ -89,9 +89,6 @@ pub proof fn more_time_never_lowers_a_step(
   }
 
   visitors_are_distinct(first.counted, history, period)
-  prove every i in 0..first.counted.size {
-    any j in 0..second.counted.size { first.counted[i].0 == second.counted[j].0 }
-  }
 
   prove every i in 0..first.counted.size {
     every j in 0..second.counted.size {
@@ -165,7 +162,6 @@ pub proof fn final_figures_never_change(
     )
   }
 
-  prove paths_of(first.attempts) == paths_of(second.attempts)
   prove every i in 0..steps.size { first.figures.steps[i] == second.figures.steps[i] } by {
     same_returns(first.attempts, second.attempts, i)
     medians.there_is_one_median(
@@ -208,19 +204,6 @@ proof fn each_has_a_match(
     if range_list(0, longer.size)
           .first_where(j => some_of[last].0 == all_of[j].0 and paths[last].size <= longer[j].size)
         is some(j) {
-      prove every i in 0..last {
-        every k in 0..longer.size {
-          if some_of[i].0 == all_of[k].0 {
-            k != j
-              and (if k < j {
-                all_of.without(j)[k] == all_of[k] and longer.without(j)[k] == longer[k]
-              } else {
-                all_of.without(j)[k - 1] == all_of[k] and longer.without(j)[k - 1] == longer[k]
-              })
-          }
-        }
-      }
-
       each_has_a_match(some_of[..last], paths[..last], all_of.without(j), longer.without(j), step)
     }
   }

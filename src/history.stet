@@ -317,7 +317,6 @@ pub fn History.is_first_in(self, period: Period, visitor: Visitor, visit: Visit)
     }
   }
 
-  proof dates_follow_times()
   @last_two_visits(visitor, visit.start)
     .all(other => other.start == visit.start or time.date(other.start) < period.first)
 }
