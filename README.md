@@ -1,5 +1,5 @@
 # Signup Funnel Counter
-A TCP server that shows where people abandon a signup. Apps send anonymous events, late and in any order. The server groups each visitor's events into visits, which end after more than 30 minutes of silence, and counts how far the visits got through steps that the team defines.
+A TCP server that shows where people abandon a signup. Apps send anonymous events, late and in any order. The server groups each visitor's events into visits, which end after more than 30 minutes of silence, and counts how far the visits got through steps that the team defines. It can also follow visitors from one visit to the next.
 
 ## Running it
     stet build
@@ -52,6 +52,7 @@ The second batch joined k3f9's two visits into one. The third came after the day
 | `FINALIZE day` | team | Makes a day that's over final, with all the days before it. That can't be undone, so first leave time for delayed batches. |
 | `FUNNELS` | team, reader | Lists the funnels and their steps. |
 | `REPORT funnel day [last-day]` | team, reader | Gives the number of visits, and how many reached each step. The figures are `final` if all of the days are, and otherwise `provisional`. |
+| `FOLLOW funnel days day [last-day]` | team, reader | Gives the number of different visitors, and how many reached each step if they're allowed 0 to 30 more days to come back. The figures are `final` if the period and those days after it all are. |
 | `LATE funnel day [last-day]` | team, reader | Counts the events that came too late for those days, in all and for each step. |
 
 - Names and visitors' tokens are 1 to 64 printable ASCII characters, with no spaces. A day is YYYY-MM-DD in UTC, and has the visits that started on it.
@@ -60,6 +61,27 @@ The second batch joined k3f9's two visits into one. The third came after the day
 - A rejected request gets `ERR word` and changes nothing. src/rejection.stet explains the words. A bad event is named by its place in the batch, as in `ERR time event=2`.
 - The server closes the connection after `ERR unknown`, `batch`, `token`, `busy` (too many connections or wrong tokens, or no memory to spare) and `long` (a line over 4,096 bytes).
 - After `ERR down` or no reply, a write may or may not have been saved. Every request is safe to send again.
+
+### REPORT or FOLLOW?
+Use REPORT to see how far people get in one sitting. Use FOLLOW to see who finishes in the end, above all if a step makes people wait or leave, as a verification mail does. REPORT shows someone who comes back an hour later as having abandoned, because the wait ended their visit.
+
+**FOLLOW only helps if the app keeps a visitor's token between visits,** including on the page that a mail links to. With a new token, they're a new visitor.
+
+    > EVENTS 3
+    > m5q1 2026-03-02T10:00:00Z land
+    > m5q1 2026-03-02T10:02:00Z form
+    > m5q1 2026-03-03T09:02:00Z done
+    OK accepted=3 late=0 repeated=0
+    > FOLLOW signup 1 2026-03-02
+    OK 3 provisional visitors=1
+    land visitors=1
+    form visitors=1 returned=0 median_ms=120000
+    done visitors=1 returned=1 median_ms=82800000
+
+- A visitor makes an attempt for each day of the period on which one of their visits has the first step. It starts at the earliest such step, and runs through their visits of that day and of the `days` days after it, even those after the period.
+- Each visitor counts once, by the attempt that got furthest. Of those that got equally far, it's the earliest.
+- The first line counts everyone who has a visit in the period, even with no attempt.
+- `returned` is how many took the step in a later visit than the step before, which shows where people are sent away. The first step, and one that nobody reached, show only `visitors`.
 
 ## What's proved
 **Of the saved data,** when it's new and after every change that the server can make:
@@ -82,26 +104,33 @@ The second batch joined k3f9's two visits into one. The third came after the day
 - If no visit is missed (see below), a final report is the same in every later state, and the counts and medians depend only on which events are counted.
 - LATE counts each of the period's late events once, in all and under its step.
 
+**Of a FOLLOW,** down to the text of the reply:
+- No step shows more visitors than the step before it, and no visitor counts twice.
+- Each count, `returned` and median is exact for the visitors that were found. A visitor's attempt is made of their saved events, in order and within its days, with each step at the first such time. No other way of taking the steps gets further, or as far from an earlier day.
+- However many visitors there are, it holds a limited number of delays for each step.
+- It says `final` if the period's last day and the `days` after it all are, and only then.
+- If no visitor is missed (see below), more days or a wider period never lower the number of visitors at any step, and a final reply is the same in every later state.
+
 **Of access:**
 - A connection gets a role only by sending a token that has that role's name. Only one with the team's role can define or finalize.
 - For a connection that hasn't signed in, the saved data is reached only in the change that records its events. Whether one is accepted, late or repeated doesn't depend on any other visitor's events.
 
-src/history_terms.stet and src/reports_proofs.stet define the terms that these claims use.
+src/history_terms.stet, src/reports_proofs.stet, src/attempts_terms.stet and src/follows_proofs.stet define the terms that these claims use.
 
 ### Where the proofs stop
-- **That a report misses none of its period's visits is only tested.** It finds them by an index on disk, which a proof can't see into.
+- **That a report misses none of its period's visits, and a FOLLOW none of its visitors, is only tested.** They find them by an index on disk, which a proof can't see into.
 - They start from a request that has been parsed, and end with the text of its reply. Parsing it, passing it to the right function and sending the reply are only tested. So are the numbers in a batch's receipt, the listing of funnels, and that a reader or the team is let in.
 - They show that a write calls the right method inside a change. That the method is given the store's own data and time, and that the change has no other reason to refuse, is only tested.
 - They assume that the store and the check of tokens work as documented, and that the data folder was written by this server. Nothing checks the visits in a folder as it's opened.
-- Apart from a report's delays, they say nothing of memory. Nor do they cover time, or a request that's cut short. That the search for a median ends is only tested.
+- Apart from the delays that a report or a FOLLOW holds, they say nothing of memory. Nor do they cover time, or a request that's cut short. That the search for a median ends is only tested.
 
-**Checked on every report,** which is abandoned if it's false: each visit that the index gives is in the period, and comes only once.
+**Checked on every report and FOLLOW,** which is abandoned if it's false: each visit that the index gives is in the period, and comes only once.
 
 **Checked on every write,** as well as proved: a funnel never changes, a final day is never reopened, and neither its visits nor their events change.
 
-**Tested against a slow model:** the replies to EVENTS, REPORT and LATE, from the whole server and through power failures. That has three funnels, visits that last for days, and times to the microsecond.
+**Tested against a slow model:** the replies to EVENTS, REPORT, FOLLOW and LATE, from the whole server and through power failures. That has three funnels, visits that last for days, and times to the microsecond. FOLLOW's figures are also compared over two months of daily returns.
 
-**Only tested:** races between clients, that confirmed writes survive crashes, power failures and a full disk, the largest requests, and that neither a long report nor a crowd of quiet connections holds up other clients.
+**Only tested:** races between clients, that confirmed writes survive crashes, power failures and a full disk, the largest requests, and that no long report, long FOLLOW or crowd of quiet connections holds up other clients.
 
 ## What it leaves out
 - There's no TLS, so put it behind a proxy that has it if tokens cross a network.
@@ -109,4 +138,5 @@ src/history_terms.stet and src/reports_proofs.stet define the terms that these c
 - An address on the Internet can hold half of the connections by keeping them busy, and a private one can hold them all. So a proxy has to limit each client's connections itself.
 - Events are kept for good, at about 150 bytes each. That's how a repeat is recognized, and how a new funnel covers the past.
 - A report reads every visit in its period, at about 70,000 a second, while the server goes on with other requests. With 3 million events saved, it took in about 13,000 a second.
-- A report keeps at most 131,072 delays, shared equally among its steps. If a step has more than its share, the period is read again, usually once, so that the median is still exact.
+- A FOLLOW takes two or three times as long as a report on the same visits. It reads a visit once for each step that its visitor's attempts are waiting for, so at worst 31 times.
+- A report or a FOLLOW keeps at most 131,072 delays, shared equally among its steps. If a step has more than its share, the period is read again, usually once, so that the median is still exact.
