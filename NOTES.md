@@ -1,7 +1,7 @@
 # Notes
 
 ## Open questions about the spec
-None.
+- **Should EXCLUDE reach days that were already final?** Its ticket says that it covers the events that are already saved, but SPEC.md and rules 3 and 11 say that final figures never change. The rules win, so the visitor stays in those days' figures, also where they're part of a provisional reply. Taking them out would mean giving up those rules.
 
 ## Rules that must always hold
 1. No step ever shows more visits than the step before it, or in FOLLOW more visitors.
@@ -15,9 +15,11 @@ None.
 9. However many events a period or one visitor has, a REPORT or a FOLLOW needs only a few megabytes of memory, and apps don't wait for it.
 10. In FOLLOW, allowing more days or widening the period never lowers the number of visitors at any step.
 11. Once a FOLLOW has said `final`, the same request gets the same reply for good.
+12. Excluding one visitor never changes how any other visitor is counted.
+13. Only the team can exclude a visitor, and an EXCLUDE that got `OK` is never lost.
 
 ## Other rules that a user would notice
-- Apps need no key and have no quota. So anyone can add made-up visits to an open day or fill the disk, and nothing that they send can be removed.
+- Apps need no key and have no quota. So anyone can add made-up visits to an open day or fill the disk, and nothing that they send can be removed. EXCLUDE only leaves it out of the figures, one token at a time.
 - A receipt says how many events were late or repeated, and needs no token. So anyone can learn from one which days are final. Someone who knows a visitor's token can also learn whether an event of theirs was already sent, or whether a final day's visit ran on past midnight.
 - The team declares UTC days final, and nothing becomes final by itself. FINALIZE has no waiting time, so it's accepted as soon as the day is over.
 - A visit ends after more than 30 minutes of silence. That isn't a setting, since the saved visits depend on it.
@@ -28,6 +30,9 @@ None.
 - FOLLOW counts a visitor once, by their attempt that got furthest. Of those that got equally far, it uses the earliest.
 - A FOLLOW is `final` if the period's last day and the `days` days after it are all final. One that looks past 9999-12-31 never is.
 - A FOLLOW whose `days` isn't digits alone, or is over 30, gets `ERR args`, whatever else is wrong with it. Leading zeros are allowed.
+- EXCLUDE leaves out each of the visitor's visits that began on a day that wasn't final when they were first excluded. Those stay out once their day is final. A visit of a day that was already final stays whole, even if it ran past midnight.
+- FOLLOW sees the same visits as REPORT. So it follows an excluded visitor through the days that were already final, and no further.
+- A request is parsed before its role is checked, so a malformed EXCLUDE gets `ERR args` or `ERR name` from anyone. A token that isn't UTF-8 gets `ERR name`, but one that takes the line over 4,096 bytes gets `ERR long`.
 - Two events with the same visitor, time and name are one event. Times are kept to the microsecond, and a leap second counts as the next day's first.
 - An event's time is believed, even if it's in the future. It counts on the day that it gives.
 - Every event keeps a visit going, whether or not it's a step of any funnel.
