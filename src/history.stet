@@ -1,5 +1,5 @@
-// The events that have arrived, the visits that they form, and which days are final. The
-// tables keep growing, so they're on disk.
+// The events that have arrived, the visits that they form, which days are final, and who's left out
+// of the figures. The tables keep growing, so they're on disk.
 part history_terms, history_proofs
 
 import time { Date }
@@ -26,12 +26,17 @@ VisitIndexes is store.Indexes<VisitKey, VisitRow> {
   fn add_keys(edit self, key: VisitKey, _row: VisitRow) { @day.add(time.date(key.1)) }
 }
 
+// This is the last day that was final when the visitor was excluded. Their visits up to then stay
+// in the figures, which could no longer change.
+data Exclusion { kept_through: Date? }
+
 pub type History {
   events: store.Table<EventKey, Seen, store.OnDisk> = store.Table(),
   visits: store.Table<VisitKey, VisitRow, store.OnDisk, VisitIndexes> = store.Table(),
   // These are in no visit, so they can't reach the figures.
   late_events: store.Table<LateKey, Seen, store.OnDisk> = store.Table(),
   final_through: Date? = none,
+  exclusions: store.Table<Visitor, Exclusion, store.OnDisk> = store.Table(),
 }
 
 pub History is store.Tables
@@ -69,12 +74,35 @@ pub fn guard_final_days(before: History, after: History, edit tx: saved_state.Tx
     (key, _, _) => not before.is_in_final_visit(key.0, key.1),
   )
   tx.guard_rule("a final visit's events never change", events_are_fixed)
+
+  exclusions_spare_final_days = after.exclusions.all_changes(
+    before.exclusions,
+    (_, was, now) => was is none and now == Exclusion { kept_through: before.final_through },
+  )
+  tx.guard_rule(
+    "an exclusion spares the final days, and never changes",
+    exclusions_spare_final_days,
+  )
 }
 
 fn History.is_in_final_visit(self, visitor: Visitor, at: Moment) -> Bool {
   var started = @visits.all().under(visitor).through((visitor, at)).reversed()
   latest = started.next() else return false
   at <= latest.value().end and @is_final(time.date(latest.key().1))
+}
+
+// ## Exclusions
+
+// Leaves the visitor out of the figures of every day that isn't final yet.
+pub fn History.exclude(edit self, visitor: Visitor) {
+  if @exclusions.has(visitor) { return }
+  @exclusions.insert(visitor, Exclusion { kept_through: @final_through })
+}
+
+// Whether a visit that starts at this time is left out of the figures.
+fn History.leaves_out(self, visitor: Visitor, start: Moment) -> Bool {
+  exclusion = @exclusions.get(visitor) else return false
+  if exclusion.kept_through is some(last) { last < time.date(start) } else { true }
 }
 
 // ## Arrivals

@@ -84,10 +84,24 @@ test "an event is late if it would bridge a final visit, or pull an open one int
   expect history.click("bob", minute(midnight)) == :accepted
 }
 
-// Whether the rules allow an edit, when Ann has a final visit that goes on past midnight.
+test "an exclusion covers just the days that weren't final when it was first made" {
+  var history = History()
+  history.exclude("bot")
+  history.finalize_first_day()
+  for visitor in ["bot", "qa"] { history.exclude(visitor) }
+
+  expect history.leaves_out("bot", minute(-1)) and history.leaves_out("bot", minute(midnight))
+  expect not history.leaves_out("qa", minute(midnight) - 1us)
+  expect history.leaves_out("qa", minute(midnight))
+  expect not history.leaves_out(each("q", "QA", "qa2"), minute(midnight))
+}
+
+// Whether the rules allow an edit, when Ann has a final visit that goes on past midnight, and a bot
+// was excluded before that day was final.
 fn is_allowed(make_edit: fn(edit History)) -> Bool {
   var before = History()
   for number in [midnight - 10, midnight + 10] { _ = before.click("ann", minute(number)) }
+  before.exclude("bot")
   before.finalize_first_day()
 
   var after = copy before, tx = saved_state.fake_tx("", Moment.epoch())
@@ -106,4 +120,13 @@ test "the rules refuse each way of changing a final day" {
   expect not is_allowed(history => history.visits.put(("bob", start), VisitRow { end: start }))
   expect not is_allowed(history => history.events.remove(("ann", start, "click")))
   expect not is_allowed(history => history.events.put(("ann", minute(midnight), "new"), Seen {}))
+}
+
+test "the rules refuse an exclusion that reaches a final day, and any change to one" {
+  spares_first_day = Exclusion { kept_through: time.date(minute(0)) }
+  expect is_allowed(history => history.exclude("ann"))
+  expect is_allowed(history => history.exclude("bot"))
+  expect not is_allowed(history => history.exclusions.put("ann", Exclusion { kept_through: none }))
+  expect not is_allowed(history => history.exclusions.put("bot", spares_first_day))
+  expect not is_allowed(history => history.exclusions.remove("bot"))
 }
