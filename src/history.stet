@@ -326,12 +326,12 @@ fn History.last_two_visits(self, visitor: Visitor, limit: Moment) -> List<Visit>
 
 // ## Reading
 
-// Passes `read` each visit that started in the period. No claim can say that an index on disk
-// misses none, so only the tests would notice a slip here or in `add_keys`.
+// Passes `read` each visit that started in the period and isn't left out. No claim can say that an
+// index on disk misses none, so only the tests would notice one that's lost here or in `add_keys`.
 pub fn History.each_visit(self, period: Period, read: fn(Visitor, Visit)) {
   for row in @visits.all_by(it => it.day).from(period.first).through(period.last) {
     (visitor, start) = row.key()
-    read(visitor, Visit { start, end: row.value().end })
+    if not @leaves_out(visitor, start) { read(visitor, Visit { start, end: row.value().end }) }
   }
 }
 
@@ -349,7 +349,7 @@ pub fn History.is_first_in(self, period: Period, visitor: Visitor, visit: Visit)
     .all(other => other.start == visit.start or time.date(other.start) < period.first)
 }
 
-// Returns the visitor's first visit that started after this time.
+// Returns the visitor's first visit that started after this time and isn't left out.
 pub fn History.visit_after(self, visitor: Visitor, at: Moment) -> Visit? {
   claim if result is some(visit) {
     at < visit.start and @end_of(visitor, visit.start) == visit.end
@@ -382,6 +382,7 @@ pub fn History.visit_after(self, visitor: Visitor, at: Moment) -> Visit? {
   }
 
   ((_, start), row) = try rows.first()
+  if @leaves_out(visitor, start) { return none }  // So are all of their later ones.
   Visit { start, end: row.end }
 }
 

@@ -25,6 +25,8 @@ pub data Model {
   counted: List<Click> = [],
   late: List<(Click, Int)> = [],
   last_final_day: Int? = none,
+  excluded: List<Person> = [],
+  spared: List<Click> = [],  // those of their clicks that were already in final figures
 }
 
 fn Model.is_final(self, day: Int) -> Bool { @last_final_day is some(last) and day <= last }
@@ -45,6 +47,18 @@ fn day_of(visit: [Click]) -> Int { visit[0].at.floor_div(one_day) }
 
 pub fn Model.finalize(edit self, day: Int) {
   if not @is_final(day) { @last_final_day = day }
+}
+
+pub fn Model.exclude(edit self, person: Person) {
+  if @excluded.has(person) { return }
+  @excluded.push(person)
+  for visit in visits_of(@counted) {
+    if visit[0].person == person and @is_final(day_of(visit)) { @spared.extend(visit) }
+  }
+}
+
+fn Model.shown(self) -> List<Click> {
+  @counted.filter(click => not @excluded.has(click.person)) + @spared
 }
 
 pub fn Model.record(edit self, click: Click) -> Arrival {
@@ -73,7 +87,7 @@ fn times_of_steps(visit: [Click], steps: [Page]) -> List<Int> {
 }
 
 pub fn Model.report(self, steps: [Page], first: Int, last: Int) -> Text {
-  paths = visits_of(@counted)
+  paths = visits_of(@shown())
     .filter(visit => first <= day_of(visit) <= last)
     .map(visit => times_of_steps(visit, steps))
   status = if @is_final(last) { "final" } else { "provisional" }
@@ -107,7 +121,7 @@ fn attempt_on(day: Int, days: Int, visits: [List<Click>], steps: [Page]) -> List
 }
 
 pub fn Model.follow(self, steps: [Page], days: Int, first: Int, last: Int) -> Text {
-  visits = visits_of(@counted)
+  visits = visits_of(@shown())
   var paths = List<List<Click>>()
   for person in Person.all {
     theirs = visits.filter(visit => visit[0].person == person)
@@ -191,3 +205,8 @@ pub fn LongRound.all_clicks(self) -> List<Click> {
 }
 
 pub type LongRounds = List<LongRound> where it.size <= 4
+
+pub type RoundNumber = Int where 0 <= it <= 3
+
+// Who's excluded, and at the end of which round.
+pub type Exclusions = List<(Person, RoundNumber)> where 1 <= it.size <= 3

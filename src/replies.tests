@@ -2,7 +2,8 @@
 import time
 import ./funnels { Funnel }
 import ./model {
-  Click, LongRounds, Model, Page, Person, Spot, Stay, model_funnels, one_day, one_minute,
+  Click, Exclusions, LongRounds, Model, Page, Person, Spot, Stay, model_funnels, one_day,
+  one_minute,
 }
 import ./visits { Event }
 
@@ -52,6 +53,11 @@ fn Pair.send(edit self, clicks: [Click]) {
 fn Pair.finalize(edit self, day: Int) {
   finalize(edit @state, day)
   @model.finalize(day)
+}
+
+fn Pair.exclude(edit self, person: Person) {
+  @state.history.exclude(person.name)
+  @model.exclude(person)
 }
 
 fn Pair.compare(self, first: Int, last: Int) {
@@ -178,4 +184,58 @@ test "FOLLOW agrees with the model, over two months" (
   for habit in habits { pair.send(habit.clicks()) }
   pair.compare_follow(more, first, first + length)
   pair.compare_follow(30, -3, 40)
+}
+
+// ## Excluded visitors
+
+test "every reply agrees with the model, as visitors are excluded" (
+  rounds: LongRounds,
+  exclusions: Exclusions,
+) {
+  set_time_limit(120s)
+  var pair = Pair {}
+  for number, round in rounds {
+    pair.send(round.all_clicks())
+    if round.then_finalize is some(day) { pair.finalize(day) }
+    for (person, after) in exclusions {
+      if after == number { pair.exclude(person) }
+    }
+
+    (one, other) = round.asked
+    pair.compare(min(one, other), max(one, other))
+    pair.compare(-3, 4)
+  }
+}
+
+// What REPORT and FOLLOW say of the period.
+fn figures_of(state: State, period: Period, more: Days) -> List<Text> {
+  model_funnels.map(((name, _)) => report(state, name, period) + follow(state, name, more, period))
+}
+
+test "the others are counted as if an excluded visitor had never come" (
+  early: List<NightClick>,
+  later: List<NightClick>,
+) {
+  set_time_limit(120s)
+  var both = new_state(), just_ann = new_state()
+  for sent in early { _ = record(edit both, sent.click()) }
+  both.history.exclude("bob")
+  for sent in later { _ = record(edit both, sent.click()) }
+  for sent in early + later {
+    if sent.person is :ann { _ = record(edit just_ann, sent.click()) }
+  }
+
+  for period in [days(0, 0), days(0, 1), days(1, 1)] {
+    expect figures_of(both, period, 1) == figures_of(just_ann, period, 1)
+  }
+}
+
+test "no EXCLUDE changes a final reply, whether it's new or a repeat" (clicks: List<NightClick>) {
+  var state = new_state()
+  for sent in clicks { _ = record(edit state, sent.click()) }
+  state.history.exclude("bob")
+  finalize(edit state, 0)
+  declared = figures_of(state, days(0, 0), 0)
+  for person in Person.all { state.history.exclude(person.name) }
+  expect figures_of(state, days(0, 0), 0) == declared
 }
