@@ -15,6 +15,7 @@ pub type Request =
   | sign_in(token: Text)
   | define(name: FunnelName, funnel: Funnel)
   | finalize(day: Date)
+  | exclude(visitor: Visitor)
   | list_funnels
   | report(name: FunnelName, period: Period)
   | follow(name: FunnelName, days: Days, period: Period)
@@ -24,14 +25,19 @@ pub type Request =
 pub data BadEvent { reason: Rejection, number: Int }
 
 pub fn parse_request(line: [u8]) -> Request {
-  text = line.utf8() else fail Rejection.unknown
+  text = line.utf8_lossy()
   words = text.words().list()
+
+  // A visitor's token that isn't UTF-8 is just a bad name, as it is in an event.
+  if line.utf8() is none and words.first() != "EXCLUDE" { fail Rejection.unknown }
+
   match words[..] {
     ["EVENTS", count] => :events(parse_batch_size(count) else fail Rejection.batch)
     ["EVENTS", ..] => fail Rejection.batch
     ["AUTH", token] => :sign_in(token)
     ["DEFINE", name, ..] => :define(parse_funnel_name(name), parse_funnel(words[2..]))
     ["FINALIZE", day] => :finalize(parse_day(day))
+    ["EXCLUDE", visitor] => :exclude(parse_visitor(visitor))
     ["FUNNELS"] => :list_funnels
     ["REPORT", name, ..] => :report(parse_funnel_name(name), parse_period(words[2..]))
     ["FOLLOW", name, word, ..] => {
@@ -39,7 +45,7 @@ pub fn parse_request(line: [u8]) -> Request {
       :follow(parse_funnel_name(name), days, parse_period(words[3..]))
     }
     ["LATE", name, ..] => :late(parse_funnel_name(name), parse_period(words[2..]))
-    ["AUTH" | "DEFINE" | "FINALIZE" | "FUNNELS" | "REPORT" | "FOLLOW" | "LATE", ..] =>
+    ["AUTH" | "DEFINE" | "FINALIZE" | "EXCLUDE" | "FUNNELS" | "REPORT" | "FOLLOW" | "LATE", ..] =>
       fail Rejection.args
     else => fail Rejection.unknown
   }
@@ -48,7 +54,7 @@ pub fn parse_request(line: [u8]) -> Request {
 pub fn parse_event(line: [u8]) -> Event {
   [visitor, at, name] = line.utf8_lossy().words().list() else fail Rejection.args
   Event {
-    visitor: Visitor.of(visitor) else fail Rejection.name,
+    visitor: parse_visitor(visitor),
     at: time.parse(at) else fail Rejection.time,
     name: parse_event_name(name),
   }
@@ -75,6 +81,8 @@ fn parse_period(words: [Str]) -> Period {
 }
 
 fn parse_day(word: Str) -> Date { Date.parse(word) else fail Rejection.day }
+
+fn parse_visitor(word: Str) -> Visitor { Visitor.of(word) else fail Rejection.name }
 
 fn parse_funnel_name(word: Str) -> FunnelName { FunnelName.of(word) else fail Rejection.name }
 

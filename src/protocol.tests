@@ -42,3 +42,10 @@ expect parse_request(each("FOLLOW", "FOLLOW f", "FOLLOW f 1", "FOLLOW f 1 a b c"
 expect parse_request("FOLLOW é 31 2026-02-30") fails :args
 expect parse_request("FOLLOW é 1 2026-02-30") fails :name
 expect parse_request("FOLLOW f 1 2026-02-30") fails :day
+
+expect parse_request("EXCLUDE qa") == :exclude("qa")
+expect parse_request("EXCLUDE {"q".repeat(64)}") is :exclude(_)
+expect parse_request("EXCLUDE {each("é", "q".repeat(65))}") fails :name
+expect parse_request(each("EXCLUDE", "EXCLUDE qa qa2", "EXCLUDE é é")) fails :args
+expect parse_request(concat(["EXCLUDE q", [0xff]])) fails :name
+expect parse_request(concat(["DEFINE f a", [0xff]])) fails :unknown

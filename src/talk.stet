@@ -11,7 +11,7 @@ import server/store
 import ./access { Role }
 import ./funnels { Funnel }
 import ./history { History }
-import ./names { FunnelName }
+import ./names { FunnelName, Visitor }
 import ./protocol { BadEvent, BatchSize }
 import ./rejection { Rejection }
 import ./replies
@@ -60,26 +60,35 @@ pub fn handle_connection(edit connection: listener.Connection, tokens: Tokens) {
 
 // Reads a request and carries it out.
 fn respond(edit connection: listener.Connection, edit role: Role, tokens: Tokens) -> Text {
-  // **Access.** Only the team defines a funnel or makes a day final, and only a token changes the
-  // role.
+  // **Access.** Only the team defines a funnel, makes a day final or excludes a visitor, and only a
+  // token changes the role.
   claim before define(_, _) { old role is :team }
   claim before finalize(_) { old role is :team }
+  claim before exclude(_) { old role is :team }
   claim before History.finalize(_, _, _) { old role is :team }
+  claim before History.exclude(_, _) { old role is :team }
   claim before State.define(_, _, _) { old role is :team }
   claim role == old role
     or any access.sign_in(_, _, known) returned given { identical(known, tokens) and given == role }
 
-  // **Writes.** It records, defines or makes final only what this request asked for.
+  // **Writes.** It records, defines, makes final or excludes only what this request asked for.
   claim before History.record_batch(_, events) { read_batch returned events }
   claim before State.define(_, name, funnel) {
     protocol.parse_request returned :define(name, funnel)
   }
 
   claim before History.finalize(_, day, _) { protocol.parse_request returned :finalize(day) }
+  claim before History.exclude(_, visitor) { protocol.parse_request returned :exclude(visitor) }
 
   // **Reading.** Nothing is read for a connection that hasn't signed in, even to word a refusal.
   claim if old role is :app { saved_state.Database<State>.state never called }
-  claim never uses saved_state.Store except [saved_state.Database.state, record, define, finalize]
+  claim never uses saved_state.Store except [
+    saved_state.Database.state,
+    record,
+    define,
+    finalize,
+    exclude,
+  ]
 
   request = protocol.parse_request(connection.read_line(max_line_size))
   if not access.may_send(role, request) { fail Rejection.denied }
@@ -93,6 +102,7 @@ fn respond(edit connection: listener.Connection, edit role: Role, tokens: Tokens
     }
     :define(name, funnel) => define(name, funnel)
     :finalize(day) => finalize(day)
+    :exclude(visitor) => exclude(visitor)
     :list_funnels => {
       connection.reserve_memory(database.state().funnels.size() * memory_per_listed_funnel)
       replies.funnels(database.state())
@@ -141,6 +151,15 @@ fn finalize(day: time.Date) -> Text {
   }
 
   database.change(rules.no_caller(), (state, tx) => state.history.finalize(day, tx.now))
+  "OK"
+}
+
+fn exclude(visitor: Visitor) -> Text {
+  claim if succeeds {
+    saved_state.Database.change returned _ and History.exclude(_, visitor) returned _
+  }
+
+  database.change(rules.no_caller(), (state, _) => state.history.exclude(visitor))
   "OK"
 }
 
