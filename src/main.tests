@@ -2,7 +2,7 @@
 import tasks
 import time
 import server/scenarios { close, power_loss, set_disk_fault, start, write_bytes }
-import ./model { Click, LongRounds, Model, model_funnels }
+import ./model { Click, Exclusions, LongRounds, Model, Person, RoundNumber, model_funnels }
 
 with scenarios
 
@@ -561,6 +561,18 @@ fn send_clicks(clicks: [Click], edit model: Model) {
 // This covers what the proofs stop short of: reading the requests, and the store's own index.
 test "the whole server agrees with the model, through power failures" (rounds: LongRounds) {
   set_time_limit(120s)
+  compare_with_model(rounds, [])
+}
+
+test "the whole server agrees with the model, as visitors are excluded" (
+  rounds: LongRounds,
+  exclusions: Exclusions,
+) {
+  set_time_limit(120s)
+  compare_with_model(rounds, exclusions)
+}
+
+fn compare_with_model(rounds: LongRounds, exclusions: [(Person, RoundNumber)]) {
   with_server(() => {
     for (name, steps) in model_funnels {
       expect send("team", "DEFINE {name} {steps.map(step => step.name).join(" ")}") == "OK"
@@ -573,6 +585,12 @@ test "the whole server agrees with the model, through power failures" (rounds: L
       if round.then_finalize is some(day) {
         expect send("team", "FINALIZE {day_text(day)}") == "OK"
         model.finalize(day)
+      }
+
+      for (person, after) in exclusions {
+        if after != number { continue }
+        expect send("team", "EXCLUDE {person.name}") == "OK"
+        model.exclude(person)
       }
 
       if number % 2 == 1 {
@@ -608,6 +626,7 @@ const whole_visit: [Str] = [
 
 const bridged = "visits=1\nland visits=1\ndone visits=1 median_ms=3000000"
 const apart = "visits=2\nland visits=1\ndone visits=0"
+const left_out = "visits=0\nland visits=0\ndone visits=0"
 
 // Sends the two ends of the visit, and leaves out the event that bridges them.
 fn set_up_two_visits() {
@@ -666,6 +685,26 @@ test "a return that races with FINALIZE is either in a final FOLLOW for good, or
   })
 }
 
+test "when EXCLUDE races with FINALIZE, a final report is still the same for good" {
+  with_server(() => {
+    set_up_two_visits()
+    for connection in ["a", "b"] { sign_in(connection) }
+    (one, other, declared) = simulate(
+      only: [],
+      () => tasks.all(
+        () => send("a", "EXCLUDE ann"),
+        () => send("b", "EXCLUDE ann"),
+        () => send("team", "FINALIZE 2020-03-01\nREPORT f 2020-03-01"),
+      ),
+    )
+
+    expect one == "OK" and other == "OK"
+    figures = send("team", "REPORT f 2020-03-01")
+    expect declared == "OK\n{figures}"
+    expect figures == "OK 2 final {apart}" or figures == "OK 2 final {left_out}"
+  })
+}
+
 // This runs many times, each with a different fault inside `simulate`.
 test "whatever fails, a batch is saved whole or not at all, and is safe to send again" {
   with_server(() => {
@@ -693,6 +732,20 @@ test "whatever fails, a day that was confirmed or shown as final stays so" {
     restart()
     _ = send_events("after", [whole_visit[1]])
     if is_final { expect send("after", "REPORT f 2020-03-01") == shown }
+  })
+}
+
+test "whatever fails, an EXCLUDE that was confirmed is never lost, and is safe to send again" {
+  with_server(() => {
+    set_up_two_visits()
+    reply = simulate(() => send("team", "EXCLUDE ann"))
+
+    restart()
+    shown = send("after", "REPORT f 2020-03-01")
+    was_dropped = shown == "OK 2 provisional {apart}" and reply != "OK"
+    expect was_dropped or shown == "OK 2 provisional {left_out}"
+    expect send("after", "EXCLUDE ann") == "OK"
+    expect send("after", "REPORT f 2020-03-01") == "OK 2 provisional {left_out}"
   })
 }
 
