@@ -1,5 +1,5 @@
 // The events that have arrived, the visits that they form, which days are final, and who's left out
-// of the figures. The tables keep growing, so they're on disk.
+// of the figures. The events and visits keep growing, so they're on disk.
 part history_terms, history_proofs
 
 import time { Date }
@@ -36,7 +36,8 @@ pub type History {
   // These are in no visit, so they can't reach the figures.
   late_events: store.Table<LateKey, Seen, store.OnDisk> = store.Table(),
   final_through: Date? = none,
-  exclusions: store.Table<Visitor, Exclusion, store.OnDisk> = store.Table(),
+  // These are in memory, since only the team adds to them and a report looks here for every visit.
+  exclusions: store.Table<Visitor, Exclusion> = store.Table(),
 }
 
 pub History is store.Tables
