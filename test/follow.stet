@@ -1,4 +1,5 @@
 // Checks that the built server can follow many visitors, or one with many visits, in little memory.
+// It then excludes many, and checks that they stay out after a crash.
 import exec
 import net
 import settings
@@ -25,6 +26,27 @@ fn check_many_returns(port: net.Port, steps: [Text]) {
   _ = tasks.map_index(3, _ => expect_reply(port, "FOLLOW long 30 2020-03-01 2020-03-31", reply))
 }
 
+// Twenty clients exclude the later half of those visitors, and as many of the longest tokens.
+fn exclude_many(port: net.Port) {
+  _ = tasks.map_index(2_500, max_tasks: 20, i => {
+    expect_reply(port, "EXCLUDE visitor{2_500 + i}\nEXCLUDE {i.zero_pad(64)}", ["OK", "OK"])
+  })
+}
+
+fn check_many_exclusions(port: net.Port) {
+  expect_reply(port, "DEFINE short step0 step1", ["OK"])
+  expect_reply(port, "REPORT short 2020-03-01 2020-03-31", [
+    "OK 2 provisional visits=5000",
+    "step0 visits=2500",
+    "step1 visits=0",
+  ])
+  expect_reply(port, "FOLLOW short 30 2020-03-01 2020-03-31", [
+    "OK 2 provisional visitors=2500",
+    "step0 visitors=2500",
+    "step1 visitors=2500 returned=2500 median_ms=2592001249",
+  ])
+}
+
 // Someone takes the first step every hour for 500 days, and the second just once, an hour later.
 fn check_endless_returns(port: net.Port, steps: [Text]) {
   start = midnight + 24h * 365
@@ -49,5 +71,10 @@ fn main() {
   check_many_returns(port, steps)
   check_endless_returns(port, steps)
   check_apps_pass_a_report(port, "FOLLOW long 30 2021-03-01 9999-12-31")
-  if exec.stop(server, :term, 10s) is not :exited(0) { panic("the server didn't stop cleanly") }
+  exclude_many(port)
+  _ = exec.stop(server, :kill, 10s)
+
+  second = start_server(port, "32M")
+  check_many_exclusions(port)
+  if exec.stop(second, :term, 10s) is not :exited(0) { panic("the server didn't stop cleanly") }
 }
