@@ -23,9 +23,9 @@ pub proof fn more_time_gets_as_far(
 pub spec fn agree_through(one: History, other: History, day: Int) -> Bool {
   every visitor: Visitor, start: Moment {
     if day_at(start) <= day {
-      one.end_of(visitor, start) == other.end_of(visitor, start)
+      one.shown_end(visitor, start) == other.shown_end(visitor, start)
         and every at: Moment, name: EventName {
-          if one.visit_covers(visitor, start, at) {
+          if one.shown_covers(visitor, start, at) {
             one.counts(visitor, at, name) == other.counts(visitor, at, name)
           }
         }
@@ -112,7 +112,7 @@ spec fn Trail.is_searched(
   next: Visit?,
 ) -> Bool {
   (if next is some(visit) {
-    @history.end_of(@visitor, visit.start) == visit.end
+    @history.shown_end(@visitor, visit.start) == visit.end
       and time.epoch_day(period.first) <= day_at(visit.start)
   })
     and @is_right(best)
@@ -145,10 +145,10 @@ spec fn Trail.is_ready(self, period: Period, open: [Attempt], best: Attempt, vis
 
 spec fn Trail.is_next(self, visit: Visit, next: Visit?) -> Bool {
   (if next is some(after) {
-    visit.start < after.start and @history.end_of(@visitor, after.start) == after.end
+    visit.start < after.start and @history.shown_end(@visitor, after.start) == after.end
   })
     and every start: Moment {
-      if visit.start < start and @history.end_of(@visitor, start) is not none {
+      if visit.start < start and @history.shown_end(@visitor, start) is not none {
         not comes_before(start, next)
       }
     }
@@ -270,7 +270,7 @@ proof fn attempt_goes_on(
   visit: Visit,
   next: Visit?,
 ) {
-  require trail.history.is_valid(), trail.history.end_of(trail.visitor, visit.start) == visit.end
+  require trail.history.is_valid(), trail.history.shown_end(trail.visitor, visit.start) == visit.end
   require trail.is_open(before, visit), trail.reaches(before, visit), trail.is_next(visit, next)
   require went_on(trail.history, trail.steps, trail.visitor, visit, before, after), trail.days >= 0
   claim trail.is_open(after, next)

@@ -1,5 +1,5 @@
 // The terms in which the claims describe an attempt. None of this runs, and it shares no rule with
-// the code that it judges.
+// the code that it judges. To these terms, a visit that EXCLUDE leaves out doesn't exist.
 part of attempts
 
 // One visitor's saved events, and what's asked of them.
@@ -18,10 +18,10 @@ pub spec fn is_first_visit(
   visitor: Visitor,
   visit: Visit,
 ) -> Bool {
-  history.end_of(visitor, visit.start) == visit.end
+  history.shown_end(visitor, visit.start) == visit.end
     and is_day_of(period, day_at(visit.start))
     and every start: Moment {
-      if history.end_of(visitor, start) is not none and is_day_of(period, day_at(start)) {
+      if history.shown_end(visitor, start) is not none and is_day_of(period, day_at(start)) {
         visit.start <= start
       }
     }
@@ -32,7 +32,7 @@ pub spec fn is_first_visit(
 spec fn Trail.offers(self, day: Int, step: Int, start: Moment, at: Moment) -> Bool {
   0 <= step < @steps.size
     and @history.counts(@visitor, at, @steps[step])
-    and @history.visit_covers(@visitor, start, at)
+    and @history.shown_covers(@visitor, start, at)
     and day <= day_at(start) <= if step == 0 { day } else { day + @days }
 }
 
@@ -58,7 +58,7 @@ spec fn Trail.has_first_times(self, attempt: Attempt) -> Bool {
 
 spec fn Trail.share_a_visit(self, one: Moment, other: Moment) -> Bool {
   any start: Moment {
-    @history.visit_covers(@visitor, start, one) and @history.visit_covers(@visitor, start, other)
+    @history.shown_covers(@visitor, start, one) and @history.shown_covers(@visitor, start, other)
   }
 }
 

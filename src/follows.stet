@@ -30,7 +30,8 @@ pub fn follow(
   room: Room = 131_072,
 ) -> Follow {
   // **Following.** Its figures are exactly those of the furthest attempts of the visitors that it
-  // counted, each of whom has a visit in the period. None is counted twice.
+  // counted, each of whom has a visit in the period. None is counted twice, and a visit that's left
+  // out counts for nothing.
   claim if history.is_valid() { result.describes(history, steps, period, days) }
   claim result.counted.all_distinct(counted => counted.0)
 
@@ -108,7 +109,7 @@ fn read_visitors(
 
 // A visitor is counted at their first visit in the period, so it needn't remember who it has seen.
 fn Draft.add(edit self, visitor: Visitor, visit: Visit) {
-  proved require @history.end_of(visitor, visit.start) == visit.end
+  proved require @history.shown_end(visitor, visit.start) == visit.end
   claim @counted
     == if attempts.is_first_visit(@history, @period, visitor, visit) {
       old @counted + [(visitor, visit)]

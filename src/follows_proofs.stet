@@ -61,7 +61,7 @@ pub spec fn Follow.describes(
 // the store's index, so the rules below take it as given.
 pub spec fn Follow.misses_none(self, history: History, period: Period) -> Bool {
   every visitor: Visitor, start: Moment {
-    if history.end_of(visitor, start) is not none
+    if history.shown_end(visitor, start) is not none
         and attempts.is_day_of(period, attempts.day_at(start)) {
       any counted in @counted { counted.0 == visitor }
     }

@@ -55,6 +55,8 @@ pub fn History.finalize(edit self, day: Date, now: Moment) {
     @is_final(other) == ((old self).is_final(other) or (succeeds and other <= day))
   }
 
+  claim identical(@exclusions, old @exclusions)
+
   if @is_final(day) { return }
   if day >= time.date(now) { fail Rejection.early }
   @final_through = day
@@ -96,12 +98,31 @@ fn History.is_in_final_visit(self, visitor: Visitor, at: Moment) -> Bool {
 
 // Leaves the visitor out of the figures of every day that isn't final yet.
 pub fn History.exclude(edit self, visitor: Visitor) {
+  // **Excluding.** It leaves out the visitor's visits of every open day, even those yet to come. A
+  // repeat changes nothing.
+  claim @is_excluded(visitor) and @keeps_exclusions(old self)
+  claim if (old self).is_excluded(visitor) {
+    identical(self, old self)
+  } else {
+    every start: Moment { @hides(visitor, start) != @is_final(time.date(start)) }
+  }
+
+  // It touches no other visitor, no event or visit, and no final day's figures.
+  claim every other: Visitor, start: Moment {
+    if other != visitor { @hides(other, start) == (old self).hides(other, start) }
+  }
+
+  claim identical(self, History { ..old self, exclusions: @exclusions })
+  claim @keeps_final_days(old self)
+
   if @exclusions.has(visitor) { return }
   @exclusions.insert(visitor, Exclusion { kept_through: @final_through })
 }
 
 // Whether a visit that starts at this time is left out of the figures.
 fn History.leaves_out(self, visitor: Visitor, start: Moment) -> Bool {
+  claim result == @hides(visitor, start)
+
   exclusion = @exclusions.get(visitor) else return false
   if exclusion.kept_through is some(last) { last < time.date(start) } else { true }
 }
@@ -114,7 +135,7 @@ pub type Arrival = accepted | late | repeated
 // Returns what became of each event.
 pub fn History.record_batch(edit self, events: [Event]) -> List<Arrival> {
   claim result.size == events.size and @final_through == old @final_through
-  claim @keeps_events(old self)
+  claim @keeps_events(old self) and identical(@exclusions, old @exclusions)
   claim if (old self).is_valid() { @is_valid() and @keeps_final_days(old self) }
 
   // **Batches.** What's saved depends only on which events are in the batch, and not on their order
@@ -155,7 +176,7 @@ fn History.record(edit self, event: Event) -> Arrival {
 
   // **Finality.** No visit of a final day is added, extended, joined or removed.
   claim if (old self).is_valid() { @keeps_final_days(old self) }
-  claim @final_through == old @final_through
+  claim @final_through == old @final_through and identical(@exclusions, old @exclusions)
   claim every key: VisitKey {
     if @is_final(time.date(key.1)) { @visits.row(key) == (old @visits).row(key) }
   }
@@ -353,11 +374,11 @@ pub fn History.is_first_in(self, period: Period, visitor: Visitor, visit: Visit)
 // Returns the visitor's first visit that started after this time and isn't left out.
 pub fn History.visit_after(self, visitor: Visitor, at: Moment) -> Visit? {
   claim if result is some(visit) {
-    at < visit.start and @end_of(visitor, visit.start) == visit.end
+    at < visit.start and @shown_end(visitor, visit.start) == visit.end
   }
 
   claim every start: Moment {
-    if at < start and @end_of(visitor, start) is not none {
+    if at < start and @shown_end(visitor, start) is not none {
       result is some(visit) and visit.start <= start
     }
   }

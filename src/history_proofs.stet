@@ -117,6 +117,7 @@ proof fn joining_keeps_final_days(before: History, after: History, event: Event,
   require before.is_valid(), before.would_form(event.visitor, event.at, joined)
   require after.joins_visits(before, event, joined), after.adds_event(before, event)
   require not before.is_final(time.date(joined.start)), after.final_through == before.final_through
+  require identical(after.exclusions, before.exclusions)
   claim after.keeps_final_days(before)
 }
 

@@ -117,7 +117,36 @@ spec fn History.late_events_are_in_place(self) -> Bool {
   }
 }
 
+// ## Exclusions
+
+pub spec fn History.is_excluded(self, visitor: Visitor) -> Bool {
+  @exclusions.row(visitor) is not none
+}
+
+// Whether a visit that started then is left out of the figures.
+pub spec fn History.hides(self, visitor: Visitor, start: Moment) -> Bool {
+  @exclusions.row(visitor) is some(exclusion)
+    and not (exclusion.kept_through is some(last) and time.date(start) <= last)
+}
+
+// As `end_of`, for just the visits that are in the figures.
+pub spec fn History.shown_end(self, visitor: Visitor, start: Moment) -> Moment? {
+  if @hides(visitor, start) { none } else { @end_of(visitor, start) }
+}
+
+// As `visit_covers`, for just the visits that are in the figures.
+pub spec fn History.shown_covers(self, visitor: Visitor, start: Moment, at: Moment) -> Bool {
+  @visit_covers(visitor, start, at) and not @hides(visitor, start)
+}
+
 // ## Changes
+
+// Whether those who were excluded in `before` still are, from just the same days.
+pub spec fn History.keeps_exclusions(self, before: History) -> Bool {
+  every visitor: Visitor {
+    if before.is_excluded(visitor) { @exclusions.row(visitor) == before.exclusions.row(visitor) }
+  }
+}
 
 // Whether each event of `before` is still where it was, in the figures or under a final day.
 pub spec fn History.keeps_events(self, before: History) -> Bool {
@@ -128,7 +157,8 @@ pub spec fn History.keeps_events(self, before: History) -> Bool {
   }
 }
 
-// Whether the days that were final in `before` still are, with the same visits and events.
+// Whether the days that were final in `before` still are, with the same visits and events, and the
+// same visits left out.
 pub spec fn History.keeps_final_days(self, before: History) -> Bool {
   (every day: Date {
     if before.is_final(day) { @is_final(day) }
@@ -136,6 +166,7 @@ pub spec fn History.keeps_final_days(self, before: History) -> Bool {
     and every visitor: Visitor, start: Moment {
       if before.is_final(time.date(start)) {
         @end_of(visitor, start) == before.end_of(visitor, start)
+          and @hides(visitor, start) == before.hides(visitor, start)
           and every at: Moment, name: EventName {
             if before.visit_covers(visitor, start, at) {
               @counts(visitor, at, name) == before.counts(visitor, at, name)

@@ -28,7 +28,7 @@ pub fn report(
   room: Room = 131_072,
 ) -> Report {
   // **The report.** Its figures are exactly those of the visits that it counted, each of which is a
-  // saved visit of the period. None is counted twice.
+  // saved visit of the period that isn't left out. None is counted twice.
   claim result.describes(history, steps, period)
 
   // It's called final if every one of its days is, and only then.
@@ -101,7 +101,7 @@ fn read_visits(history: History, steps: [EventName], period: Period, take tally:
 }
 
 fn Draft.add(edit self, visitor: Visitor, visit: Visit) {
-  proved require @history.end_of(visitor, visit.start) == visit.end
+  proved require @history.shown_end(visitor, visit.start) == visit.end
   claim @counted == old @counted + [(visitor, visit)]
 
   @last_place = checked_place(visitor, visit, @period, @last_place)

@@ -2,7 +2,7 @@
 part of reports
 
 spec fn is_visit_of(visitor: Visitor, visit: Visit, history: History, period: Period) -> Bool {
-  history.end_of(visitor, visit.start) == visit.end
+  history.shown_end(visitor, visit.start) == visit.end
     and period.first <= time.date_of(visit.start) <= period.last
 }
 
@@ -42,8 +42,9 @@ pub spec fn Report.describes(self, history: History, steps: [EventName], period:
     }
 }
 
-// Whether it counted every saved visit of the period. That's up to the store's index, of which a
-// proof knows nothing, so the rules below take it as given. It's tested in history.tests.
+// Whether it counted every visit of the period that isn't left out. That's up to the store's index,
+// of which a proof knows nothing, so the rules below take it as given. It's tested in history.tests
+// and replies.tests.
 pub spec fn Report.misses_none(self, history: History, period: Period) -> Bool {
   every visitor: Visitor, visit: Visit {
     if is_visit_of(visitor, visit, history, period) { @counted.has((visitor, visit)) }
@@ -68,7 +69,8 @@ pub proof fn final_figures_never_change(
   same_rows_give_same_figures(then, now, steps, period, first, second)
 }
 
-// **Any order.** The figures depend only on which events are counted, and not on how they arrived.
+// **Any order.** The figures depend only on which events are counted and who's left out, and not on
+// how the events arrived.
 pub proof fn events_decide_the_figures(
   one: History,
   other: History,
@@ -80,6 +82,10 @@ pub proof fn events_decide_the_figures(
   require first.describes(one, steps, period), first.misses_none(one, period)
   require second.describes(other, steps, period), second.misses_none(other, period)
   require one.is_valid(), other.is_valid()
+  require every visitor: Visitor, start: Moment {
+    one.hides(visitor, start) == other.hides(visitor, start)
+  }
+
   require every visitor: Visitor, at: Moment, name: EventName {
     one.counts(visitor, at, name) == other.counts(visitor, at, name)
   }
@@ -103,9 +109,9 @@ proof fn same_rows_give_same_figures(
   require second.describes(other, steps, period), second.misses_none(other, period)
   require every visitor: Visitor, start: Moment {
     if period.first <= time.date_of(start) <= period.last {
-      one.end_of(visitor, start) == other.end_of(visitor, start)
+      one.shown_end(visitor, start) == other.shown_end(visitor, start)
         and every at: Moment, name: EventName {
-          if one.visit_covers(visitor, start, at) {
+          if one.shown_covers(visitor, start, at) {
             one.counts(visitor, at, name) == other.counts(visitor, at, name)
           }
         }

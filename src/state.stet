@@ -4,7 +4,7 @@ import server/saved_state
 import server/store
 import ./funnels { Funnel }
 import ./history { History }
-import ./names { FunnelName }
+import ./names { FunnelName, Visitor }
 import ./rejection { Rejection }
 
 const max_funnels = 1_000
@@ -23,6 +23,7 @@ pub fn State.new() -> State { State {} }
 pub proof fn new_state_is_valid() {
   claim State {}.history.is_valid()
   claim every day: Date { not State {}.history.is_final(day) }
+  claim every visitor: Visitor { not State {}.history.is_excluded(visitor) }
 }
 
 pub State is saved_state.Stored {
@@ -40,6 +41,7 @@ pub State is saved_state.Stored {
     }
 
     proved require after.history.keeps_events(before.history)
+    proved require after.history.keeps_exclusions(before.history)
 
     // No day becomes final while its visitors can still come.
     proved require every day: Date {
