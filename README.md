@@ -1,5 +1,5 @@
 # Signup Funnel Counter
-A TCP server that shows where people abandon a signup. Apps send anonymous events, late and in any order. The server groups each visitor's events into visits, which end after more than 30 minutes of silence, and counts how far the visits got through steps that the team defines. It can also follow visitors from one visit to the next.
+A TCP server that shows where people abandon a signup. Apps send anonymous events, late and in any order. The server groups each visitor's events into visits, which end after more than 30 minutes of silence, and counts how far the visits got through steps that the team defines. It can also follow visitors from one visit to the next, and leave out testers and bots.
 
 ## Running it
     stet build
@@ -50,6 +50,7 @@ The second batch joined k3f9's two visits into one. The third came after the day
 | `AUTH token` | anyone | Signs this connection in as `team` or `reader`. |
 | `DEFINE funnel step…` | team | Defines a funnel of 1 to 32 different event names. It covers earlier days too, and can't be changed or removed. There can be 1,000. |
 | `FINALIZE day` | team | Makes a day that's over final, with all the days before it. That can't be undone, so first leave time for delayed batches. |
+| `EXCLUDE visitor` | team | Leaves a visitor out of REPORT and FOLLOW, on every day that isn't final yet. There's no request to undo it. |
 | `FUNNELS` | team, reader | Lists the funnels and their steps. |
 | `REPORT funnel day [last-day]` | team, reader | Gives the number of visits, and how many reached each step. The figures are `final` if all of the days are, and otherwise `provisional`. |
 | `FOLLOW funnel days day [last-day]` | team, reader | Gives the number of different visitors, and how many reached each step if they're allowed 0 to 30 more days to come back. The figures are `final` if the period and those days after it all are. |
@@ -83,52 +84,60 @@ Use REPORT to see how far people get in one sitting. Use FOLLOW to see who finis
 - The first line counts everyone who has a visit in the period, even with no attempt.
 - `returned` is how many took the step in a later visit than the step before, which shows where people are sent away. The first step, and one that nobody reached, show only `visitors`.
 
+### Leaving out testers and bots
+`EXCLUDE qa` takes the visitor whose token is exactly `qa` out of every funnel's totals, counts, `returned` and medians. It covers the events that are already saved and those that come later, and the server needn't have seen the token. Sending it again changes nothing.
+
+- **There's no request to undo it,** so check the token first.
+- **Days that are already final keep their figures,** with that visitor in them, even as part of a longer period. So send EXCLUDE before FINALIZE. A day that becomes final afterward stays without them.
+- Their batches are still saved and get the same receipts, and LATE still counts their late events.
+
 ## What's proved
 **Of the saved data,** when it's new and after every change that the server can make:
 - A visitor's visits are more than 30 minutes apart. Each starts and ends with an event, and has no silence of more than 30 minutes. Each counted event is in exactly one of them.
 - So the visits depend only on which events are counted, and not on the order that they came in.
 - A late event is in no figures, and is under just one day: the final day that it would have counted in.
-- A final day stays final, with the same visits and the same events in them. No event is dropped, and no funnel changes.
+- A final day stays final, with the same visits, the same events in them and the same ones left out. No event is dropped, no funnel changes, and no exclusion is changed or removed.
 
 **Of a write:**
 - A batch saves all of its events and no others, and neither their order nor repeats change which are saved or counted. A new event counts unless it's dated in a final day, or would have extended a final day's visit.
-- A request records no event, defines no funnel and finalizes no day but those that it asked for.
+- A request records no event, defines no funnel, finalizes no day and excludes no visitor but those that it asked for.
 - No day becomes final before it's over by the server's clock. FINALIZE is accepted for any day that's over at the time that it's given, and makes just that day and those before it final. DEFINE is accepted unless the name has other steps, or it's new and there are already 1,000 funnels.
-- A batch is one change to the store. It, DEFINE and FINALIZE succeed only once the store has confirmed the change.
+- EXCLUDE leaves out all of that visitor's visits on days that aren't final yet, and nobody else's. It changes no saved event or visit, and a repeat changes nothing.
+- A batch is one change to the store. It, DEFINE, FINALIZE and EXCLUDE succeed only once the store has confirmed the change.
 
 **Of a report,** down to the text of the reply:
-- No step shows more visits than the step before it.
+- No step shows more visits than the step before it, and no visit that's left out is counted.
 - Each count and median is exact for the visits that were read. A step counts if it's among the visit's saved events in order, and only then. Its delay runs from the step before.
 - However many visits there are, it holds a limited number of delays for each step.
 - It says `final` if every one of its days is, and only then.
-- If no visit is missed (see below), a final report is the same in every later state, and the counts and medians depend only on which events are counted.
+- If no visit is missed (see below), a final report is the same in every later state, and the counts and medians depend only on which events are counted and which visits are left out.
 - LATE counts each of the period's late events once, in all and under its step.
 
 **Of a FOLLOW,** down to the text of the reply:
-- No step shows more visitors than the step before it, and no visitor counts twice.
+- No step shows more visitors than the step before it, and no visitor counts twice. A visit that's left out counts for nothing.
 - Each count, `returned` and median is exact for the visitors that were found. A visitor's attempt is made of their saved events, in order and within its days, with each step at the first such time. No other way of taking the steps gets further, or as far from an earlier day.
 - However many visitors there are, it holds a limited number of delays for each step.
 - It says `final` if the period's last day and the `days` after it all are, and only then.
 - If no visitor is missed (see below), more days or a wider period never lower the number of visitors at any step, and a final reply is the same in every later state.
 
 **Of access:**
-- A connection gets a role only by sending a token that has that role's name. Only one with the team's role can define or finalize.
-- For a connection that hasn't signed in, the saved data is reached only in the change that records its events. Whether one is accepted, late or repeated doesn't depend on any other visitor's events.
+- A connection gets a role only by sending a token that has that role's name. Only one with the team's role can define, finalize or exclude.
+- For a connection that hasn't signed in, the saved data is reached only in the change that records its events. Whether one is accepted, late or repeated doesn't depend on any other visitor's events, or on who's excluded.
 
 src/history_terms.stet, src/reports_proofs.stet, src/attempts_terms.stet and src/follows_proofs.stet define the terms that these claims use.
 
 ### Where the proofs stop
-- **That a report misses none of its period's visits, and a FOLLOW none of its visitors, is only tested.** They find them by an index on disk, which a proof can't see into.
+- **That a report misses none of its period's visits, and a FOLLOW none of its visitors, is only tested.** They find them by an index on disk, which a proof can't see into. The test of whether a visit is left out is proved, but that their loop skips no others is only tested.
 - They start from a request that has been parsed, and end with the text of its reply. Parsing it, passing it to the right function and sending the reply are only tested. So are the numbers in a batch's receipt, the listing of funnels, and that a reader or the team is let in.
 - They show that a write calls the right method inside a change. That the method is given the store's own data and time, and that the change has no other reason to refuse, is only tested.
 - They assume that the store and the check of tokens work as documented, and that the data folder was written by this server. Nothing checks the visits in a folder as it's opened.
 - Apart from the delays that a report or a FOLLOW holds, they say nothing of memory. Nor do they cover time, or a request that's cut short. That the search for a median ends is only tested.
 
-**Checked on every report and FOLLOW,** which is abandoned if it's false: each visit that the index gives is in the period, and comes only once.
+**Checked on every report and FOLLOW,** which is abandoned if it's false: each visit that it takes from the index is in the period, and comes only once.
 
-**Checked on every write,** as well as proved: a funnel never changes, a final day is never reopened, and neither its visits nor their events change.
+**Checked on every write,** as well as proved: a funnel never changes, a final day is never reopened, and neither its visits nor their events change. An exclusion spares the days that are final, and never changes.
 
-**Tested against a slow model:** the replies to EVENTS, REPORT, FOLLOW and LATE, from the whole server and through power failures. That has three funnels, visits that last for days, and times to the microsecond. FOLLOW's figures are also compared over two months of daily returns.
+**Tested against a slow model:** the replies to EVENTS, REPORT, FOLLOW and LATE, from the whole server and through power failures. That has three funnels, visits that last for days, excluded visitors, and times to the microsecond. FOLLOW's figures are also compared over two months of daily returns.
 
 **Only tested:** races between clients, that confirmed writes survive crashes, power failures and a full disk, the largest requests, and that no long report, long FOLLOW or crowd of quiet connections holds up other clients.
 
@@ -137,6 +146,7 @@ src/history_terms.stet, src/reports_proofs.stet, src/attempts_terms.stet and src
 - Anyone who can connect can send events, since an app can't keep a secret. So they can skew an open day's figures, make its report slow, or fill the disk.
 - An address on the Internet can hold half of the connections by keeping them busy, and a private one can hold them all. So a proxy has to limit each client's connections itself.
 - Events are kept for good, at about 150 bytes each. That's how a repeat is recognized, and how a new funnel covers the past.
+- Excluded tokens are kept in memory, and no request lists them. Once there is one, a release from before EXCLUDE won't open the data.
 - A report reads every visit in its period, at about 70,000 a second, while the server goes on with other requests. With 3 million events saved, it took in about 13,000 a second.
 - A FOLLOW takes two or three times as long as a report on the same visits. It reads a visit once for each step that its visitor's attempts are waiting for, so at worst 31 times.
 - A report or a FOLLOW keeps at most 131,072 delays, shared equally among its steps. If a step has more than its share, the period is read again, usually once, so that the median is still exact.
