@@ -92,46 +92,51 @@ Use REPORT to see how far people get in one sitting. Use FOLLOW to see who finis
 - Their batches are still saved and get the same receipts, and LATE still counts their late events.
 
 ## What's proved
+Here a *counted* event is any that was saved and wasn't late, even an excluded visitor's. A visit is *left out* if EXCLUDE covers it.
+
 **Of the saved data,** when it's new and after every change that the server can make:
 - A visitor's visits are more than 30 minutes apart. Each starts and ends with an event, and has no silence of more than 30 minutes. Each counted event is in exactly one of them.
 - So the visits depend only on which events are counted, and not on the order that they came in.
-- A late event is in no figures, and is under just one day: the final day that it would have counted in.
-- A final day stays final, with the same visits, the same events in them and the same ones left out. No event is dropped, no funnel changes, and no exclusion is changed or removed.
+- A late event is in no visit. It's tallied under just one day: the final day that it would have counted in.
+- A final day stays final. Its visits and their events stay the same, and so does which of those visits are left out.
+- No event is dropped, no funnel changes, and no exclusion is changed or removed.
 
 **Of a write:**
 - A batch saves all of its events and no others, and neither their order nor repeats change which are saved or counted. A new event counts unless it's dated in a final day, or would have extended a final day's visit.
-- A request records no event, defines no funnel, finalizes no day and excludes no visitor but those that it asked for.
-- No day becomes final before it's over by the server's clock. FINALIZE is accepted for any day that's over at the time that it's given, and makes just that day and those before it final. DEFINE is accepted unless the name has other steps, or it's new and there are already 1,000 funnels.
+- A request records no event, finalizes no day and excludes no visitor but those that it asked for.
+- No day becomes final before it's over by the server's clock. FINALIZE is accepted for any day that's over, and makes just that day and those before it final.
+- DEFINE saves the funnel that it was given, unless the name already has other steps, or it's new and there are already 1,000 funnels. That it adds no other funnel is only tested.
 - EXCLUDE leaves out all of that visitor's visits on days that aren't final yet, and nobody else's. It changes no saved event or visit, and a repeat changes nothing.
-- A batch is one change to the store. It, DEFINE, FINALIZE and EXCLUDE succeed only once the store has confirmed the change.
+- A batch is saved in one change to the store. No write succeeds until the store has confirmed it.
 
 **Of a report,** down to the text of the reply:
 - No step shows more visits than the step before it, and no visit that's left out is counted.
-- Each count and median is exact for the visits that were read. A step counts if it's among the visit's saved events in order, and only then. Its delay runs from the step before.
+- Each count and median is exact for the visits that were read. A step counts if the visit's counted events have it in order, and only then. Its delay runs from the step before.
 - However many visits there are, it holds a limited number of delays for each step.
 - It says `final` if every one of its days is, and only then.
-- If no visit is missed (see below), a final report is the same in every later state, and the counts and medians depend only on which events are counted and which visits are left out.
+- If no visit is missed (see below), a final report never changes, and the counts and medians depend only on which events are counted and which visits are left out.
 - LATE counts each of the period's late events once, in all and under its step.
 
 **Of a FOLLOW,** down to the text of the reply:
 - No step shows more visitors than the step before it, and no visitor counts twice. A visit that's left out counts for nothing.
-- Each count, `returned` and median is exact for the visitors that were found. A visitor's attempt is made of their saved events, in order and within its days, with each step at the first such time. No other way of taking the steps gets further, or as far from an earlier day.
+- Each count, `returned` and median is exact for the visitors that were found. A visitor's attempt is made of their counted events, in order and within its days, with each step at the first such time. No other way of taking the steps gets further, or as far from an earlier day.
 - However many visitors there are, it holds a limited number of delays for each step.
 - It says `final` if the period's last day and the `days` after it all are, and only then.
-- If no visitor is missed (see below), more days or a wider period never lower the number of visitors at any step, and a final reply is the same in every later state.
+- If no visitor is missed (see below), more days or a wider period never lower the number of visitors at any step, and a final reply never changes.
 
 **Of access:**
-- A connection gets a role only by sending a token that has that role's name. Only one with the team's role can define, finalize or exclude.
-- For a connection that hasn't signed in, the saved data is reached only in the change that records its events. Whether one is accepted, late or repeated doesn't depend on any other visitor's events, or on who's excluded.
+- A connection gets a role only with a token that TOKENS lists for that role. Only the team can define, finalize or exclude.
+- A connection that hasn't signed in reaches the saved data only by sending events.
+- Whether an event is accepted, late or repeated doesn't depend on any other visitor's events, or on who's excluded. That the batch's receipt gives those answers is only tested.
 
 src/history_terms.stet, src/reports_proofs.stet, src/attempts_terms.stet and src/follows_proofs.stet define the terms that these claims use.
 
 ### Where the proofs stop
-- **That a report misses none of its period's visits, and a FOLLOW none of its visitors, is only tested.** They find them by an index on disk, which a proof can't see into. The test of whether a visit is left out is proved, but that their loop skips no others is only tested.
-- They start from a request that has been parsed, and end with the text of its reply. Parsing it, passing it to the right function and sending the reply are only tested. So are the numbers in a batch's receipt, the listing of funnels, and that a reader or the team is let in.
-- They show that a write calls the right method inside a change. That the method is given the store's own data and time, and that the change has no other reason to refuse, is only tested.
+- **That a report misses none of its period's visits, and a FOLLOW none of its visitors, is only tested.** They're found by an index on disk, which a proof can't see into. So the proofs wouldn't notice figures that were too low, even if an EXCLUDE had made them skip someone else's visits.
+- The proofs start from a request that has been parsed. Parsing it, passing it to the right function and sending the reply are only tested. So are the listing of funnels, that a reader or the team is let in, and that a write which fails gets `ERR` and not `OK`.
+- They show what a write does to the data that it's given. That it's given the store's own data and the true time, and that the store has no other reason to refuse it, is only tested.
 - They assume that the store and the check of tokens work as documented, and that the data folder was written by this server. Nothing checks the visits in a folder as it's opened.
-- Apart from the delays that a report or a FOLLOW holds, they say nothing of memory. Nor do they cover time, or a request that's cut short. That the search for a median ends is only tested.
+- They don't promise that a request finishes. A long report or FOLLOW can end in `ERR down`, and that the search for a median ends is only tested. They say nothing of speed, or of memory apart from the delays that are held.
 
 **Checked on every report and FOLLOW,** which is abandoned if it's false: each visit that it takes from the index is in the period, and comes only once.
 
@@ -139,7 +144,10 @@ src/history_terms.stet, src/reports_proofs.stet, src/attempts_terms.stet and src
 
 **Tested against a slow model:** the replies to EVENTS, REPORT, FOLLOW and LATE, from the whole server and through power failures. That has three funnels, visits that last for days, excluded visitors, and times to the microsecond. FOLLOW's figures are also compared over two months of daily returns.
 
-**Only tested:** races between clients, that confirmed writes survive crashes, power failures and a full disk, the largest requests, and that no long report, long FOLLOW or crowd of quiet connections holds up other clients.
+**Only tested:**
+- Races between clients, and the largest requests.
+- That confirmed writes survive crashes, power failures and a full disk.
+- That a crowd of quiet connections shuts nobody out, and that apps don't wait for a long report or FOLLOW. Other readers may wait, and get `ERR busy` if memory is short.
 
 ## What it leaves out
 - There's no TLS, so put it behind a proxy that has it if tokens cross a network.
