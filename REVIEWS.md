@@ -18,3 +18,19 @@ None of these is counted as a bug, but each could hurt a user. README.md and NOT
 5. **What's wrong in a day when it becomes final stays wrong.** Anyone can add made-up visits to an open day, and a tester who's excluded after FINALIZE stays in that day's figures (the open question in NOTES.md).
 6. **A FINALIZE soon after midnight turns a finished signup into an abandoned one.** Send `land` at 23:55 and `form` at 00:05, finalize the first day, and send `done` at 00:10. It's late, so both REPORT and `FOLLOW f 1` show nobody as done. NOTES.md says so. Should FINALIZE have a waiting time?
 7. **A receipt tells a stranger which days are final,** and whether a visitor whose token they know has sent a given event. NOTES.md says so.
+
+## 2027-01-07, at 68ef1f2
+**No bug found.** This review looked where the one above didn't, again on the built server:
+- Data written by two earlier releases (46ed964 and 0b43a59), after a clean stop and after a kill. The figures were the same after an upgrade, and after going back. Once there was an exclusion, the old releases refused the data and left it intact.
+- A 32-step funnel whose medians were tied or a microsecond apart, with too many delays for one pass. Four readers asked for it while 4,000 EXCLUDEs and a FINALIZE arrived. Each of the 157 replies was exact for one moment during its request.
+- 2.5 million visits and 2 million late events in 256 MB. REPORT, FOLLOW and LATE were exact, no app waited over 0.2 s, and requests queued behind a four-minute FOLLOW were answered.
+- 2 million exclusions in 128 MB, and a kill. One visitor with 87,600 visits and up to 31 attempts open at different steps.
+- One token's events newest first, and 100,000 of its visits bridged forward, backward and shuffled. No batch took over 1.7 s, so item 3 above got no worse.
+- 900 apps with full batches at once, 250 in 128 MB, 60 in 32 MB, and a limit of 256 open files. In 32 MB, two tries in three were cut off with no reply, but every batch counted just once when it was sent again.
+- Half-closed connections, a stream of batches that never paused between requests, a batch sent too slowly, a browser's HTTP request, changing roles on one connection, odd TOKENS, leap seconds and short offsets.
+
+### For the owner to decide
+The seven items above still stand, and neither of these is counted as a bug. Item 1 happened again with just one reader, in a REPORT that failed 70 s after a restart. The next two worked.
+
+8. **A report goes on after its reader has left, so retries pile up.** With no memory limit set, a REPORT of 600,000 visits took 7 s alone. After 30 readers had each asked for it and hung up, it took 185 s. In 128 MB it took 20 s, but a REPORT of a single visit first waited 13 s. A reset connection doesn't stop the work either. Apps weren't held up, and it takes a token, but a dashboard that times out and retries would do this to itself. README.md doesn't mention it. Should a report stop when its reader goes? A client that only closes its sending side gets its reply today.
+9. **A wrong clock turns a finished signup into an abandoned one, with no sign.** Send `land` on 2026-03-01, and `form` and `done` dated 2036-03-01. All three are accepted. The first day shows a visit that stopped at `land`, and its LATE shows nothing. NOTES.md says that a time is believed. Should one that's far in the future be refused, or tallied?
