@@ -38,10 +38,12 @@ Make each token from 16 random bytes. Then connect with any client that sends li
 
 The second batch joined k3f9's two visits into one. The third came after the day was final, so x7a2 still counts as having skipped the form.
 
-`stet test --scripts` runs the tests, apart from a slow one. To run that one after `stet build`:
+`stet test --scripts` runs the tests, apart from those in slow/. To run them after `stet build`:
 
-    stet build slow/large_report.stet --dev -o tmp/large_report
-    (export PROGRAM=$PWD/tmp/main PORT=7001; cd "$(mktemp -d)" && "$OLDPWD/tmp/large_report")
+    for script in slow/*.stet; do
+      stet build $script --dev -o tmp/slow
+      (export PROGRAM=$PWD/tmp/main PORT=7001; cd "$(mktemp -d)" && "$OLDPWD/tmp/slow")
+    done
 
 ## The protocol
 | Request | Who | What it does |

@@ -9,7 +9,7 @@ pub const token: Literal = "team-0123456789abcdef"
 pub const midnight = time.Date { year: 2020, month: 3, day: 1 }.start_of_day()
 
 pub fn sign_in(socket: net.Conn) -> listener.Connection {
-  var connection = listener.wrap_outgoing(socket.id(), 60s)
+  var connection = listener.wrap_outgoing(socket.id(), 10m)
   connection.send("AUTH {token}\n")
   if connection.read_line(4_096) != "OK team" { panic("the team wasn't let in") }
   connection
@@ -32,6 +32,39 @@ pub fn expect_reply(port: net.Port, request: Str, expected: [Text], pause: Durat
 pub fn send_batch(port: net.Port, batch: Int, event: fn(Int) -> Text) {
   lines = List.filled_by(1_000, i => event(batch * 1_000 + i))
   expect_reply(port, "EVENTS 1000\n{lines.join("\n")}", ["OK accepted=1000 late=0 repeated=0"])
+}
+
+// Saves this many thousands of visitors, who each take the three steps of `signup` on that day.
+pub fn save_signups(port: net.Port, thousands: Int, day: Str) {
+  expect_reply(port, "DEFINE signup land form done", ["OK"])
+  steps = [("10:00", "land"), ("10:01", "form"), ("10:03", "done")]
+  for batch in 0..3 * thousands {
+    send_batch(port, batch, i => "v{i / 3} {day}T{steps[i % 3].0}:00Z {steps[i % 3].1}")
+  }
+}
+
+// What REPORT says of those visitors.
+pub fn signups_report(count: Int) -> List<Text> {
+  [
+    "OK 3 provisional visits={count}",
+    "land visits={count}",
+    "form visits={count} median_ms=60000",
+    "done visits={count} median_ms=120000",
+  ]
+}
+
+// Runs `work` while an app sends about 5,000 events a second, each from a new visitor on that day.
+pub fn while_an_app_writes<E>(port: net.Port, day: Str, work: fn() fails E) {
+  tasks.cancel_when(work, () => {
+    var batch = 0
+    while tasks.sleep(200ms) is :woke {
+      send_batch(port, batch, i => "new{i} {day}T10:00:00Z land") catch _ {
+        if not tasks.is_canceled() { panic("an app's batch got no reply") }
+      }
+
+      batch += 1
+    }
+  })
 }
 
 // Opens a connection for each request, sends them all, and returns when each was answered.
