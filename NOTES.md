@@ -17,6 +17,7 @@
 11. Once a FOLLOW has said `final`, the same request gets the same reply for good.
 12. Excluding one visitor never changes how any other visitor is counted.
 13. Only the team can exclude a visitor, and an EXCLUDE that got `OK` is never lost.
+14. A reader who stays connected to a healthy server gets exact figures, all from one moment between the request and the reply, and never partial ones.
 
 ## Other rules that a user would notice
 - Apps need no key and have no quota. So anyone can add made-up visits to an open day or fill the disk, and nothing that they send can be removed. EXCLUDE only leaves it out of the figures, one token at a time.
@@ -40,6 +41,7 @@
 - An event is also late if it's dated in a final day but would have joined an open day's visit. That visit stays as it was.
 - A late event extends no visit, so it doesn't make the events after it late. If their day is open, they form a new visit.
 - A day that isn't final can lose visits as well as gain them, when two are joined or one turns out to have begun the day before.
+- A read that the store cuts short starts over a second later, as often as it takes. The store doesn't tell that apart from a slow disk, so a reader waits for that too. Damaged or unreadable data gets `ERR down` on the first try.
 - If requests are sent without waiting for their replies, a reply may be held back until the later ones are done.
 - A connection is closed after a minute of silence, or if one request takes over a minute to arrive.
 - When the server is full, a newcomer takes the place of a connection that hasn't signed in, and has been silent for 5 seconds or sent under 16 KB of its request in that time.

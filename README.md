@@ -65,6 +65,9 @@ The second batch joined k3f9's two visits into one. The third came after the day
 - The server closes the connection after `ERR unknown`, `batch`, `token`, `busy` (too many connections or wrong tokens, or no memory to spare) and `long` (a line over 4,096 bytes).
 - After `ERR down` or no reply, a write may or may not have been saved. Every request is safe to send again.
 
+### Long reports
+A REPORT, FOLLOW or LATE gets figures that are exact for one moment between the request and the reply. The store compacts its files a minute after it starts and then every 8 hours, and a long read that meets a compaction starts over, so it takes longer. Damaged data or a shutdown gets `ERR down`.
+
 ### REPORT or FOLLOW?
 Use REPORT to see how far people get in one sitting. Use FOLLOW to see who finishes in the end, above all if a step makes people wait or leave, as a verification mail does. REPORT shows someone who comes back an hour later as having abandoned, because the wait ended their visit.
 
@@ -138,7 +141,7 @@ src/history_terms.stet, src/reports_proofs.stet, src/attempts_terms.stet and src
 - The proofs start from a request that has been parsed. Parsing it, passing it to the right function and sending the reply are only tested. So are the listing of funnels, that a reader or the team is let in, and that a write which fails gets `ERR` and not `OK`.
 - They show what a write does to the data that it's given. That it's given the store's own data and the true time, and that the store has no other reason to refuse it, is only tested.
 - They assume that the store and the check of tokens work as documented, and that the data folder was written by this server. Nothing checks the visits in a folder as it's opened.
-- They don't promise that a request finishes. A long report or FOLLOW can end in `ERR down`, and that the search for a median ends is only tested. They say nothing of speed, or of memory apart from the delays that are held.
+- They don't promise that a request finishes. That a long REPORT, FOLLOW or LATE gets its figures, and that the search for a median ends, is only tested. They say nothing of speed, or of memory apart from the delays that are held.
 
 **Checked on every report and FOLLOW,** which is abandoned if it's false: each visit that it takes from the index is in the period, and comes only once.
 

@@ -2,9 +2,11 @@
 // what's on disk.
 import error
 import net
+import tasks
 import time
 import server/config { Tokens }
 import server/listener
+import server/marks
 import server/rules
 import server/saved_state
 import server/store
@@ -109,14 +111,27 @@ fn respond(edit connection: listener.Connection, edit role: Role, tokens: Tokens
     }
     :report(name, period) => {
       connection.reserve_memory(memory_per_report)
-      store.read_state(database.state(), state => replies.report(state, name, period))
+      read_one_moment(state => replies.report(state, name, period))
     }
     :follow(name, days, period) => {
       connection.reserve_memory(memory_per_report)
-      store.read_state(database.state(), state => replies.follow(state, name, days, period))
+      read_one_moment(state => replies.follow(state, name, days, period))
     }
-    :late(name, period) =>
-      store.read_state(database.state(), state => replies.late(state, name, period))
+    :late(name, period) => read_one_moment(state => replies.late(state, name, period))
+  }
+}
+
+// Words a reply from the saved data.
+type Reading = pure fn(State) -> Text fails Rejection allowing marks.Rows
+
+// The store ends a read that's in the way of its upkeep, as when it compacts its files. The read
+// then starts over on the latest data, so that all of its figures are still those of one moment.
+fn read_one_moment(read: Reading) -> Text {
+  loop {
+    return store.read_state(database.state(), read) catch error.Error(failure) {
+      if failure.cause is not :slow or tasks.sleep(1s) is not :woke { fail failure }
+      continue
+    }
   }
 }
 
