@@ -22,6 +22,10 @@ pub fn expect_reply(port: net.Port, request: Str, expected: [Text], pause: Durat
   var connection = sign_in(socket)
   _ = tasks.sleep(pause)
   connection.send("{request}\n")
+  expect_lines(edit connection, expected)
+}
+
+pub fn expect_lines(edit connection: listener.Connection, expected: [Text]) {
   for line in expected {
     reply = connection.read_line(4_096).utf8_lossy()
     if reply != line { panic("expected {line}, but got {reply}") }
