@@ -12,6 +12,7 @@ import ./client {
 
 const report = "REPORT signup 2026-03-20"
 const follow = "FOLLOW signup 1 2026-03-20"
+const late = "LATE signup 2026-03-19"
 
 // Unlike the time on a clock, this doesn't depend on what else the machine is doing.
 fn cpu_time(server: exec.Child) -> Duration {
@@ -36,23 +37,35 @@ fn ask_and_leave(port: net.Port, request: Str, exit: Exit) {
   Net.close(socket)
 }
 
-fn check_hang_ups(server: exec.Child, port: net.Port, alone: Duration) {
-  readers: List<(Text, Exit)> = [(report, :close), (report, :reset), (follow, :close)]
-  _ = tasks.map(readers, ((request, exit)) => {
-    _ = tasks.map_index(30, _ => ask_and_leave(port, request, exit))
-  })
-
-  _ = tasks.sleep(7s)
+fn expect_idle(server: exec.Child) {
   before = cpu_time(server)
   _ = tasks.sleep(1s)
   if cpu_time(server) - before > 100ms { panic("the server is working for readers who have left") }
-  if check_report(server, port) > alone * 3 { panic("readers who have left slowed a report") }
 }
 
-// Sends everything at once, as a script would, and closes its sending side.
-fn run_script(socket: net.Conn, requests: Str) -> listener.Connection {
+fn check_hang_ups(server: exec.Child, port: net.Port, alone: Duration) {
+  for request in [report, follow, late] {
+    for exit in Exit.all {
+      _ = tasks.map_index(30, _ => ask_and_leave(port, request, exit))
+    }
+  }
+
+  _ = tasks.sleep(7s)
+  expect_idle(server)
+  if check_report(server, port) > alone * 3 { panic("readers who have left slowed a report") }
+
+  // None of these reads is long, but together they are.
+  for exit in Exit.all {
+    ask_and_leave(port, List.filled(2_000, late).join("\n"), exit)
+  }
+
+  _ = tasks.sleep(3s)
+  expect_idle(server)
+}
+
+// Sends everything at once, as a script would.
+fn start_script(socket: net.Conn, requests: Str) -> listener.Connection {
   _ = Net.write(socket, "AUTH {token}\n{requests}\n")
-  Net.shutdown(socket)
   listener.wrap_outgoing(socket.id(), 60s)
 }
 
@@ -73,34 +86,70 @@ fn check_short_script(port: net.Port) {
   expect_reply(port, events, ["OK accepted=5 late=0 repeated=0"])
 
   socket = net.connect("127.0.0.1", port)
-  var script = run_script(socket, "REPORT signup 2026-03-10\nLATE signup 2026-03-10")
+  var script = start_script(socket, "REPORT signup 2026-03-10\nLATE signup 2026-03-10")
+  Net.shutdown(socket)
   expect_lines(edit script, ["OK team", "OK 3 provisional visits=3", "land visits=3"])
   expect_lines(edit script, ["form visits=2 median_ms=240000", "done visits=0"])
   expect_lines(edit script, ["OK 3 events=0", "land events=0", "form events=0", "done events=0"])
   expect_closed(edit script)
 }
 
-// The readers ahead of it have about 15 seconds of work. They stay, so they get their figures.
-fn check_long_script(port: net.Port, alone: Duration) {
+fn save_late_events(port: net.Port) {
+  expect_reply(port, "FINALIZE 2026-03-19", ["OK"])
+  for batch in 0..100 {
+    lines = List.filled_by(1_000, i => "v{batch * 1_000 + i} 2026-03-19T10:00:00Z land")
+    expect_reply(port, "EVENTS 1000\n{lines.join("\n")}", ["OK accepted=0 late=1000 repeated=0"])
+  }
+}
+
+// It closes its sending side after `delay`, and has to get 5 seconds from then.
+fn check_long_script(port: net.Port, request: Str, delay: Duration) {
+  socket = net.connect("127.0.0.1", port)
+  var script = start_script(socket, "{request}\nEXCLUDE v0")
+  _ = tasks.sleep(delay)
+  closed_at = Clock.monotonic()
+  Net.shutdown(socket)
+
+  expect_lines(edit script, ["OK team"])
+  if Clock.monotonic() - closed_at > 3s { panic("a reply was held back for a long read") }
+  expect_lines(edit script, ["ERR gone"])
+  waited = Clock.monotonic() - closed_at
+  if not (5s <= waited <= 8s) { panic("a script got {waited}, and not 5 seconds") }
+  expect_closed(edit script)
+}
+
+// How many readers it takes to keep those behind them waiting for about 15 seconds.
+fn crowd_size(alone: Duration) -> Int { 15_000 / alone.ms() + 4 }
+
+// The crowd stays, so it gets its figures. A LATE of this size is too quick to wait behind it.
+fn check_long_scripts(port: net.Port, alone: Duration) {
+  figures = signups_report(100_000)
   _ = tasks.all(
-    () => tasks.map_index(
-      15_000 / alone.ms(),
-      _ => expect_reply(port, report, signups_report(100_000)),
+    () => tasks.map_index(crowd_size(alone), _ => expect_reply(port, report, figures)),
+    () => tasks.map(
+      [(report, 0s), (report, 2s), (follow, 0s), (follow, 2s)],
+      ((request, delay)) => {
+        _ = tasks.sleep(1s)
+        check_long_script(port, request, delay)
+      },
     ),
-    () => {
-      _ = tasks.sleep(1s)
-      socket = net.connect("127.0.0.1", port)
-      started = Clock.monotonic()
-      var script = run_script(socket, "{report}\nEXCLUDE v0")
-      expect_lines(edit script, ["OK team"])
-      if Clock.monotonic() - started > 3s { panic("a reply was held back for a long report") }
-      expect_lines(edit script, ["ERR gone"])
-      if not (5s <= Clock.monotonic() - started <= 8s) { panic("a script didn't get 5 seconds") }
-      expect_closed(edit script)
-    },
   )
 
-  expect_reply(port, report, signups_report(100_000))
+  expect_reply(port, report, figures)
+}
+
+// A read that a shutdown ends gets ERR down, even if its reader's 5 seconds have begun.
+fn check_shutdown(server: exec.Child, port: net.Port, alone: Duration) {
+  crowd = List.filled_by(crowd_size(alone), _ => net.connect("127.0.0.1", port))
+  for socket in crowd { _ = start_script(socket, report) }
+  _ = tasks.sleep(1s)
+
+  sockets = List.filled_by(2, _ => net.connect("127.0.0.1", port))
+  var scripts = sockets.map(socket => start_script(socket, report))
+  Net.shutdown(sockets[0])
+  _ = tasks.sleep(500ms)
+  if exec.stop(server, :term, 10s) is not :exited(0) { panic("the server didn't stop cleanly") }
+  for edit script in scripts { expect_lines(edit script, ["OK team", "ERR down"]) }
 }
 
 fn main() {
@@ -113,7 +162,8 @@ fn main() {
   while_an_app_writes(port, "2026-03-21", () => expect_reply(port, report, signups_report(100_000)))
   alone = check_report(server, port)
   check_short_script(port)
+  save_late_events(port)
   check_hang_ups(server, port, alone)
-  check_long_script(port, alone)
-  if exec.stop(server, :term, 10s) is not :exited(0) { panic("the server didn't stop cleanly") }
+  check_long_scripts(port, alone)
+  check_shutdown(server, port, alone)
 }
