@@ -18,6 +18,7 @@
 12. Excluding one visitor never changes how any other visitor is counted.
 13. Only the team can exclude a visitor, and an EXCLUDE that got `OK` is never lost.
 14. A reader who stays connected to a healthy server gets exact figures, all from one moment between the request and the reply, and never partial ones.
+15. A reader who leaves costs the others only a few seconds, and changes no saved data.
 
 ## Other rules that a user would notice
 - Apps need no key and have no quota. So anyone can add made-up visits to an open day or fill the disk, and nothing that they send can be removed. EXCLUDE only leaves it out of the figures, one token at a time.
@@ -42,6 +43,6 @@
 - A late event extends no visit, so it doesn't make the events after it late. If their day is open, they form a new visit.
 - A day that isn't final can lose visits as well as gain them, when two are joined or one turns out to have begun the day before.
 - A read that the store cuts short starts over a second later, as often as it takes. The store doesn't tell that apart from a slow disk, so a reader waits for that too. Damaged or unreadable data gets `ERR down` on the first try.
-- If requests are sent without waiting for their replies, a reply may be held back until the later ones are done.
+- If requests are sent without waiting for their replies, a reply may be held back until the later ones are done, but not while a REPORT, FOLLOW or LATE is worked out. If it can't be delivered then, that read and the requests behind it are dropped.
 - A connection is closed after a minute of silence, or if one request takes over a minute to arrive.
 - When the server is full, a newcomer takes the place of a connection that hasn't signed in, and has been silent for 5 seconds or sent under 16 KB of its request in that time.

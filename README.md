@@ -62,11 +62,17 @@ The second batch joined k3f9's two visits into one. The third came after the day
 - A step counts at the first time that it's taken at or after the step before it. `median_ms` is the median delay between the two, rounded down. With an even number of visits, it's the shorter of the middle two.
 - In a listing, the number after `OK` says how many lines follow.
 - A rejected request gets `ERR word` and changes nothing. src/rejection.stet explains the words. A bad event is named by its place in the batch, as in `ERR time event=2`.
-- The server closes the connection after `ERR unknown`, `batch`, `token`, `busy` (too many connections or wrong tokens, or no memory to spare) and `long` (a line over 4,096 bytes).
+- The server closes the connection after `ERR unknown`, `batch`, `token`, `busy` (too many connections or wrong tokens, or no memory to spare), `long` (a line over 4,096 bytes) and `gone` (see below).
 - After `ERR down` or no reply, a write may or may not have been saved. Every request is safe to send again.
 
 ### Long reports
 A REPORT, FOLLOW or LATE gets figures that are exact for one moment between the request and the reply. The store compacts its files a minute after it starts and then every 8 hours, and a long read that meets a compaction starts over, so it takes longer. Damaged data or a shutdown gets `ERR down`.
+
+**A reader who keeps both sides of the connection open has no time limit.** The server can't tell one who has left from one who has only closed its sending side, as `nc -N` does. So both have the same rule, and so does a reset:
+- A REPORT, FOLLOW or LATE gets 5 more seconds, from the close or from its own start, whichever is later. That includes any time that it spends waiting behind other long reads.
+- If it's ready by then, it's answered as usual. Otherwise its work stops, and the server sends `ERR gone` and closes the connection, carrying out no request behind it.
+- If it has to wait for memory, it may get `ERR busy` instead.
+- TCP holds a close back behind unread requests. So if more than about 100 KB of them follow a read, the server doesn't see the close until that read is done.
 
 ### REPORT or FOLLOW?
 Use REPORT to see how far people get in one sitting. Use FOLLOW to see who finishes in the end, above all if a step makes people wait or leave, as a verification mail does. REPORT shows someone who comes back an hour later as having abandoned, because the wait ended their visit.
@@ -152,6 +158,7 @@ src/history_terms.stet, src/reports_proofs.stet, src/attempts_terms.stet and src
 **Only tested:**
 - Races between clients, and the largest requests.
 - That confirmed writes survive crashes, power failures and a full disk.
+- That a read stops when its reader has left, and starts over when the store cuts it short.
 - That a crowd of quiet connections shuts nobody out, and that apps don't wait for a long report or FOLLOW. Other readers may wait, and get `ERR busy` if memory is short.
 
 ## What it leaves out

@@ -14,6 +14,7 @@ pub type Rejection =
   | exists   // A funnel with other steps already has that name.
   | missing  // There's no such funnel.
   | full     // There's no room for another funnel.
+  | gone     // The reader closed its side, and the figures weren't ready 5 seconds later.
 
 // After these, there's no telling where the next request starts, or whether the client belongs here
 // at all.

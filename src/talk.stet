@@ -22,6 +22,9 @@ import ./visits { Event }
 
 const max_line_size = 4_096
 
+// How long a read may go on once its reader has closed the connection, or just its sending side.
+const time_after_close = 5s
+
 // These reads can need more than a connection's share, so they wait until there's memory to spare.
 const memory_per_listed_funnel = 8 << 10  // a line of 2 KB, which is copied on its way out
 const memory_per_report = 4 << 20         // its delays and bands, with room for their lists to grow
@@ -45,6 +48,7 @@ pub fn handle_connection(edit connection: listener.Connection, tokens: Tokens) {
     reply = respond(edit connection, edit role, tokens) catch e {
       match e {
         listener.EndReason(reason) => fail reason
+        Rejection(:gone) => return  // It has been told already.
         Rejection(reason) if reason.closes_connection() =>
           return connection.send("ERR {reason.name}\n")
         Rejection(reason) => "ERR {reason.name}"
@@ -92,6 +96,9 @@ fn respond(edit connection: listener.Connection, edit role: Role, tokens: Tokens
     exclude,
   ]
 
+  // Every read of the disk stops if its reader leaves.
+  claim never uses store.read_state except [read_for]
+
   request = protocol.parse_request(connection.read_line(max_line_size))
   if not access.may_send(role, request) { fail Rejection.denied }
 
@@ -111,18 +118,48 @@ fn respond(edit connection: listener.Connection, edit role: Role, tokens: Tokens
     }
     :report(name, period) => {
       connection.reserve_memory(memory_per_report)
-      read_one_moment(state => replies.report(state, name, period))
+      read_for(edit connection, state => replies.report(state, name, period))
     }
     :follow(name, days, period) => {
       connection.reserve_memory(memory_per_report)
-      read_one_moment(state => replies.follow(state, name, days, period))
+      read_for(edit connection, state => replies.follow(state, name, days, period))
     }
-    :late(name, period) => read_one_moment(state => replies.late(state, name, period))
+    :late(name, period) => read_for(edit connection, state => replies.late(state, name, period))
   }
 }
 
 // Words a reply from the saved data.
 type Reading = pure fn(State) -> Text fails Rejection allowing marks.Rows
+
+// Makes a read, unless its reader leaves too long before it's ready.
+fn read_for(edit connection: listener.Connection, read: Reading) -> Text {
+  // Earlier replies mustn't wait for this one. Sending them also finds a reader who has hung up
+  // behind many short reads.
+  connection.flush()
+  (_, reply) = tasks.all(
+    () => watch_reader(edit connection),
+    () => {
+      figures = read_one_moment(read)
+      tasks.cancel_siblings()
+      figures
+    },
+  )
+
+  reply
+}
+
+// Fails once the reader's time is up, and returns if it's canceled before that.
+fn watch_reader(edit connection: listener.Connection) {
+  _ = Net.wait_for_close(connection.socket)
+  if tasks.sleep(time_after_close) is not :woke { return }
+
+  // A read that's waiting behind long ones only ends when its turn comes. So this doesn't wait for
+  // it to tell the reader, or to give up the memory that was reserved, which `send` does.
+  connection.send("ERR {Rejection.gone.name}\n")
+  connection.flush()
+  Net.shutdown(connection.socket)
+  fail Rejection.gone
+}
 
 // The store ends a read that's in the way of its upkeep, as when it compacts its files. The read
 // then starts over on the latest data, so that all of its figures are still those of one moment.
