@@ -1,0 +1,70 @@
+// Checks that one token's events can't make the built server's batches slow, since every app would
+// wait for them.
+import exec
+import net
+import random
+import settings
+import time
+import ./client { expect_reply, start_server }
+
+const april = time.Date { year: 2026, month: 4, day: 1 }.start_of_day()
+
+fn time_of_batch(port: net.Port, events: [Text], kind: Str) -> Duration {
+  receipt = ["accepted", "late", "repeated"].map(
+    name => "{name}={if name == kind { events.size } else { 0 }}"
+  )
+  request = "EVENTS {events.size}\n{events.join("\n")}"
+  started = Clock.monotonic()
+  expect_reply(port, request, ["OK {receipt.join(" ")}"])
+  Clock.monotonic() - started
+}
+
+// A thousand new visitors, on a day that no report here asks for.
+fn time_of_ordinary_batch(port: net.Port) -> Duration {
+  events = List.filled_by(1_000, _ => "{Random.below(1 << 62)} 2026-03-21T10:00:00Z land")
+  time_of_batch(port, events, "accepted")
+}
+
+// A busy machine can slow any batch. So one counts as slow only beside an ordinary batch that's
+// sent right after it, and it takes three in a row to fail.
+fn send_quickly(port: net.Port, visitor: Str, times: [Moment], kind: Str = "accepted") {
+  var ordinary = time_of_ordinary_batch(port), slow_batches = 0
+  for batch in times.chunks(1_000) {
+    taken = time_of_batch(port, batch.map(at => "{visitor} {at} land"), kind)
+    if taken > ordinary * 10 { ordinary = time_of_ordinary_batch(port) }
+    slow_batches = if taken > ordinary * 10 { slow_batches + 1 } else { 0 }
+    if slow_batches == 3 {
+      panic("a batch of {visitor} took {taken}, and an ordinary one {ordinary}")
+    }
+  }
+}
+
+fn shuffled(take times: List<Moment>) -> List<Moment> {
+  var rng = random.new(24)
+  rng.shuffle(edit times)
+  times
+}
+
+fn one_visit(label: Str) -> List<Text> {
+  ["OK 3 {label} visits=1", "land visits=1", "form visits=0", "done visits=0"]
+}
+
+fn check_shuffled_year(port: net.Port) {
+  send_quickly(port, "s", shuffled(List.filled_by(525_600, i => april + 1m * i)))
+  expect_reply(port, "REPORT signup 2026-04-01 2027-03-31", one_visit("provisional"))
+
+  expect_reply(port, "FINALIZE 2026-04-01", ["OK"])
+  batch = "EVENTS 2\ns 2026-09-01T12:00:30Z form\ns 2026-09-01T12:00:00Z land"
+  expect_reply(port, batch, ["OK accepted=0 late=1 repeated=1"])
+  late: List<Text> = ["OK 3 events=1", "land events=0", "form events=1", "done events=0"]
+  expect_reply(port, "LATE signup 2026-04-01", late)
+  expect_reply(port, "REPORT signup 2026-04-01", one_visit("final"))
+}
+
+fn main() {
+  port = settings.port("PORT") else panic("PORT isn't set")
+  server = start_server(port, "1G")
+  expect_reply(port, "DEFINE signup land form done", ["OK"])
+  check_shuffled_year(port)
+  if exec.stop(server, :term, 10s) is not :exited(0) { panic("the server didn't stop cleanly") }
+}
