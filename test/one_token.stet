@@ -49,6 +49,40 @@ fn one_visit(label: Str) -> List<Text> {
   ["OK 3 {label} visits=1", "land visits=1", "form visits=0", "done visits=0"]
 }
 
+type Order = oldest_first | newest_first | shuffled
+
+fn arranged(times: [Moment], order: Order) -> List<Moment> {
+  match order {
+    :oldest_first => copy times
+    :newest_first => times.reversed()
+    :shuffled => shuffled(times)
+  }
+}
+
+// One visit's events come in two halves, each in any order. With the wider spacing, the first half
+// is 30,000 visits and the second joins them. The same token then sends late events all through
+// that visit, and new ones after it.
+fn check_orders(port: net.Port) {
+  var start = time.Date { year: 1900, month: 1, day: 1 }.start_of_day()
+  for spacing in [1ms, 30m] {
+    for first in Order.all {
+      for second in Order.all {
+        visitor = "{first.name}-{second.name}-{spacing}"
+        half = List.filled_by(30_000, i => start + spacing * 2 * i)
+        send_quickly(port, visitor, arranged(half, first))
+        send_quickly(port, visitor, arranged(half.map(at => at + spacing), second))
+
+        day = time.date(start)
+        start += 24h * 1_500
+        expect_reply(port, "FINALIZE {day}", ["OK"])
+        send_quickly(port, visitor, shuffled(half)[..4_000].map(at => at + 1us), "late")
+        send_quickly(port, visitor, List.filled_by(4_000, i => april - 24h * 20 + 1s * i))
+        expect_reply(port, "REPORT signup {day} {time.date(start)}", one_visit("provisional"))
+      }
+    }
+  }
+}
+
 fn check_shuffled_year(port: net.Port) {
   send_quickly(port, "s", shuffled(List.filled_by(525_600, i => april + 1m * i)))
   expect_reply(port, "REPORT signup 2026-04-01 2027-03-31", one_visit("provisional"))
@@ -65,6 +99,7 @@ fn main() {
   port = settings.port("PORT") else panic("PORT isn't set")
   server = start_server(port, "1G")
   expect_reply(port, "DEFINE signup land form done", ["OK"])
+  check_orders(port)
   check_shuffled_year(port)
   if exec.stop(server, :term, 10s) is not :exited(0) { panic("the server didn't stop cleanly") }
 }
