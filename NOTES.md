@@ -19,6 +19,7 @@
 13. Only the team can exclude a visitor, and an EXCLUDE that got `OK` is never lost.
 14. A reader who stays connected to a healthy server gets exact figures, all from one moment between the request and the reply, and never partial ones.
 15. A reader who leaves costs the others only a few seconds, and changes no saved data.
+16. However one token's events are ordered, a batch of them takes at most about ten times as long as an ordinary one. README.md gives the limit.
 
 ## Other rules that a user would notice
 - Apps need no key and have no quota. So anyone can add made-up visits to an open day or fill the disk, and nothing that they send can be removed. EXCLUDE only leaves it out of the figures, one token at a time.

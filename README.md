@@ -159,6 +159,7 @@ src/history_terms.stet, src/reports_proofs.stet, src/attempts_terms.stet and src
 - Races between clients, and the largest requests.
 - That confirmed writes survive crashes, power failures and a full disk.
 - That a read stops when its reader has left, and starts over when the store cuts it short.
+- That one token's events, in any order, don't make batches slow.
 - That a crowd of quiet connections shuts nobody out, and that apps don't wait for a long report or FOLLOW. Other readers may wait, and get `ERR busy` if memory is short.
 
 ## What it leaves out
@@ -166,6 +167,7 @@ src/history_terms.stet, src/reports_proofs.stet, src/attempts_terms.stet and src
 - Anyone who can connect can send events, since an app can't keep a secret. So they can skew an open day's figures, make its report slow, or fill the disk.
 - An address on the Internet can hold half of the connections by keeping them busy, and a private one can hold them all. So a proxy has to limit each client's connections itself.
 - Events are kept for good, at about 150 bytes each. That's how a repeat is recognized, and how a new funnel covers the past.
+- One token's events can come in any order, but a batch steps once over those of its tokens' visits that were lately joined, until the store tidies its files. Just after 100,000 were joined, a batch took about 5 times as long as an ordinary one, and after a million, about 10 times. Other apps wait for that batch.
 - Excluded tokens are kept in memory, and no request lists them. Once there is one, a release from before EXCLUDE won't open the data.
 - A report reads every visit in its period, at about 70,000 a second, while the server goes on with other requests. With 3 million events saved, it took in about 13,000 a second.
 - A FOLLOW takes two or three times as long as a report on the same visits. It reads a visit once for each step that its visitor's attempts are waiting for, so at worst 31 times.

@@ -72,10 +72,15 @@ pub fn guard_final_days(before: History, after: History, edit tx: saved_state.Tx
     after.visits.all_changes(before.visits, (key, _, _) => not before.is_final(time.date(key.1)))
   tx.guard_rule("a final day's visits never change", visits_are_fixed)
 
-  events_are_fixed = after.events.all_changes(
-    before.events,
-    (key, _, _) => not before.is_in_final_visit(key.0, key.1),
-  )
+  // Each visitor is looked up just once, for the earliest of their events that changed. See
+  // `Nearby` for why.
+  var earliest = Map<Visitor, Moment>()
+  _ = after.events.all_changes(before.events, ((visitor, at, _), _, _) => {
+    earliest[visitor] = min(at, earliest.get(visitor) else at)
+    true
+  })
+
+  events_are_fixed = earliest.all((visitor, at) => before.is_after_final_visits(visitor, at))
   tx.guard_rule("a final visit's events never change", events_are_fixed)
 
   exclusions_spare_final_days = after.exclusions.all_changes(
@@ -88,10 +93,13 @@ pub fn guard_final_days(before: History, after: History, edit tx: saved_state.Tx
   )
 }
 
-fn History.is_in_final_visit(self, visitor: Visitor, at: Moment) -> Bool {
-  var started = @visits.all().under(visitor).through((visitor, at)).reversed()
-  latest = started.next() else return false
-  at <= latest.value().end and @is_final(time.date(latest.key().1))
+// Whether each of the visitor's visits that began on a final day had ended before this time.
+fn History.is_after_final_visits(self, visitor: Visitor, at: Moment) -> Bool {
+  last_day = @final_through else return true
+  midnight = last_day.start_of_day() + 24h
+  var started = @visits.all().under(visitor).before(some((visitor, midnight))).reversed()
+  latest = started.next() else return true
+  latest.value().end < at
 }
 
 // ## Exclusions
@@ -132,7 +140,12 @@ fn History.leaves_out(self, visitor: Visitor, start: Moment) -> Bool {
 // What became of an event.
 pub type Arrival = accepted | late | repeated
 
-// Returns what became of each event.
+// The visits that reach one moment of a visitor's. The rows of visits that were joined stay in the
+// store's files for a while, and a search has to step over them. So in a batch each search goes on
+// from what the last one found, and steps over none of those rows again.
+data Nearby { visitor: Visitor, at: Moment, visits: List<Visit> }
+
+// Returns what became of each event, in order of visitor and time.
 pub fn History.record_batch(edit self, events: [Event]) -> List<Arrival> {
   claim result.size == events.size and @final_through == old @final_through
   claim @keeps_events(old self) and identical(@exclusions, old @exclusions)
@@ -142,16 +155,18 @@ pub fn History.record_batch(edit self, events: [Event]) -> List<Arrival> {
   // or on repeats.
   claim if (old self).is_valid() { @adds_batch(old self, events) }
 
-  var arrivals = List<Arrival>()
-  for done, event in events {
+  in_order = events.sorted_by(event => (event.visitor[..], event.at))
+  var arrivals = List<Arrival>(), nearby: Nearby? = none
+  for done, event in in_order {
+    invariant if nearby is some(known) { @has_nearby(known) }
     invariant if (old self).is_valid() {
-      @is_valid() and @keeps_final_days(old self) and @adds_batch(old self, events[..done])
+      @is_valid() and @keeps_final_days(old self) and @adds_batch(old self, in_order[..done])
     }
 
     spec before = self
-    arrivals.push(@record(event))
+    arrivals.push(@record(event, edit nearby))
     prove if (old self).is_valid() {
-      @keeps_final_days(old self) and @adds_batch(old self, events[..done + 1])
+      @keeps_final_days(old self) and @adds_batch(old self, in_order[..done + 1])
     } by {
       final_days_stay_kept(old self, before, self)
       lateness_is_kept(old self, before)
@@ -161,7 +176,11 @@ pub fn History.record_batch(edit self, events: [Event]) -> List<Arrival> {
   arrivals
 }
 
-fn History.record(edit self, event: Event) -> Arrival {
+// Leaves what it found in `nearby`, for the next event.
+fn History.record(edit self, event: Event, edit nearby: Nearby?) -> Arrival {
+  proved require if nearby is some(known) { @has_nearby(known) }
+  claim if nearby is some(known) { @has_nearby(known) }
+
   // **Visits.** They stay the runs of the counted events, whatever order those arrive in.
   claim if (old self).is_valid() { @is_valid() }
 
@@ -217,7 +236,7 @@ fn History.record(edit self, event: Event) -> Arrival {
   key = (event.visitor, event.at, event.name)
   if @events.has(key) { return :repeated }
 
-  reaching = @visits_reaching(event.visitor, event.at)
+  reaching = @visits_reaching(event.visitor, event.at, nearby)
   joined = visits.join(event.at, reaching)
   day = time.date(joined.start)
   spec before = self
@@ -230,8 +249,12 @@ fn History.record(edit self, event: Event) -> Arrival {
     joined_visit_gives_the_day(self, event, joined)
   }
 
-  if @is_final(day) { return @record_late(day, event) }
+  if @is_final(day) {
+    nearby = Nearby { visitor: event.visitor, at: event.at, visits: reaching }
+    return @record_late(day, event)
+  }
 
+  nearby = Nearby { visitor: event.visitor, at: event.at, visits: [joined] }
   @replace_visits(event.visitor, reaching, joined)
   @events.insert(key, Seen {})
   prove if before.is_valid() { @is_valid() and @keeps_final_days(before) } by {
@@ -284,56 +307,57 @@ fn History.record_late(edit self, day: Date, event: Event) -> Arrival {
 }
 
 // A visitor's visits are separated by long silences, so at most two can reach one moment, and they
-// are the last two that start early enough.
-fn History.visits_reaching(self, visitor: Visitor, at: Moment) -> List<Visit> {
-  claim every visit in result {
-    @visits.row((visitor, visit.start)) is some(row) and row.end == visit.end and visit.reaches(at)
+// are the last two that start early enough. One that started in time for an earlier moment can only
+// reach this one if it reached that one too.
+fn History.visits_reaching(self, visitor: Visitor, at: Moment, nearby: Nearby?) -> List<Visit> {
+  proved require if nearby is some(known) { @has_nearby(known) }
+  claim @has_nearby(Nearby { visitor, at, visits: result })
+
+  limit = at + visits.max_silence
+  var reaching = if nearby is some(known) and known.visitor == visitor and known.at <= at {
+    @last_two_visits(visitor, known.at + visits.max_silence, limit) + known.visits
+  } else {
+    @last_two_visits(visitor, none, limit)
   }
 
-  claim if @visits_are_apart() {
-    every start: Moment {
-      if @visit_is_near(visitor, start, at) {
-        any visit in result { visit.start == start }
-      }
-    }
-  }
-
-  var reaching = @last_two_visits(visitor, at + visits.max_silence)
   reaching.retain(visit => visit.reaches(at))
   reaching
 }
 
-// Returns the visitor's last two visits that started by this time, the later one first.
-fn History.last_two_visits(self, visitor: Visitor, limit: Moment) -> List<Visit> {
+// Returns the visitor's last two visits that started after `since` and by `limit`, the later one
+// first.
+fn History.last_two_visits(self, visitor: Visitor, since: Moment?, limit: Moment) -> List<Visit> {
   claim result.size <= 2 and if result.size == 2 { result[1].start < result[0].start }
   claim every visit in result {
-    @end_of(visitor, visit.start) == visit.end and visit.start <= limit
+    @end_of(visitor, visit.start) == visit.end and is_between(since, visit.start, limit)
   }
 
   claim every start: Moment {
-    if @end_of(visitor, start) is not none and start <= limit {
+    if @end_of(visitor, start) is not none and is_between(since, start, limit) {
       (any visit in result { visit.start == start })
         or (result.size == 2 and start < result[1].start)
     }
   }
 
-  walk = @visits.all().under(visitor).through((visitor, limit)).reversed().limit(2)
+  var started = @visits.all().under(visitor).through((visitor, limit))
+  if since is some(at) { started = started.after(some((visitor, at))) }
+  walk = started.reversed().limit(2)
   spec plan = walk.plan
   prove every start: Moment {
-    if start <= limit {
+    if is_between(since, start, limit) {
       plan.rows.get((visitor, start)) == @visits.row((visitor, start))
     }
   }
 
   prove every key: VisitKey {
     if plan.rows.get(key) is some(row) {
-      key.0 == visitor and key.1 <= limit and @visits.row(key) == row
+      key.0 == visitor and is_between(since, key.1, limit) and @visits.row(key) == row
     }
   }
 
   rows = walk.to_list()
   prove every (key, row) in rows {
-    key.0 == visitor and key.1 <= limit and @visits.row(key) == row
+    key.0 == visitor and is_between(since, key.1, limit) and @visits.row(key) == row
   }
 
   prove if rows.size == 2 { rows[1].0.1 < rows[0].0.1 }
@@ -367,7 +391,7 @@ pub fn History.is_first_in(self, period: Period, visitor: Visitor, visit: Visit)
     }
   }
 
-  @last_two_visits(visitor, visit.start)
+  @last_two_visits(visitor, none, visit.start)
     .all(other => other.start == visit.start or time.date(other.start) < period.first)
 }
 

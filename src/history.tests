@@ -1,7 +1,7 @@
 fn minute(number: Int) -> Moment { Moment.epoch() + 1m * number }
 
 fn History.click(edit self, visitor: Visitor, at: Moment) -> Arrival {
-  @record(Event { visitor, at, name: "click" })
+  @record_batch([Event { visitor, at, name: "click" }])[0]
 }
 
 // Returns the first and last minutes of each visit that these clicks form.
@@ -62,6 +62,31 @@ const midnight = 24 * 60  // the first minute of the second day
 
 fn History.finalize_first_day(edit self) { @finalize(time.date(minute(0)), minute(midnight)) }
 
+fn around_midnight(clicks: [(Bool, Offset)]) -> List<Event> {
+  clicks.map(((is_ann, offset)) => {
+    visitor: Visitor = if is_ann { "ann" } else { "bob" }
+    Event { visitor, at: minute(midnight + 15 * offset), name: "click" }
+  })
+}
+
+// A batch's searches go on from one another, and those of single events don't.
+test "a batch saves and answers as its events would one at a time" (
+  earlier: List<(Bool, Offset)>,
+  batch: List<(Bool, Offset)>,
+  is_final: Bool,
+) {
+  var together = History()
+  _ = together.record_batch(around_midnight(earlier))
+  if is_final { together.finalize_first_day() }
+
+  var singly = copy together, answers = List<Int>()
+  events = around_midnight(batch)
+  for event in events { answers.push(Int(singly.click(event.visitor, event.at))) }
+  expect together.record_batch(events).map(arrival => Int(arrival)).sorted() == answers.sorted()
+  expect together.visits.all().to_list() == singly.visits.all().to_list()
+  expect together.late_events.all().keys() == singly.late_events.all().keys()
+}
+
 test "a day can be final as soon as it's over, and an earlier one doesn't reopen it" {
   var history = History()
   first = time.date(minute(0))
@@ -120,6 +145,23 @@ test "the rules refuse each way of changing a final day" {
   expect not is_allowed(history => history.visits.put(("bob", start), VisitRow { end: start }))
   expect not is_allowed(history => history.events.remove(("ann", start, "click")))
   expect not is_allowed(history => history.events.put(("ann", minute(midnight), "new"), Seen {}))
+}
+
+test "the rules find a change to a final visit among allowed ones" {
+  expect not is_allowed(history => {
+    for number in [midnight + 100, midnight + 10, midnight + 200] {
+      history.events.put(("ann", minute(number), "new"), Seen {})
+    }
+  })
+}
+
+test "the rules take a visit for final if it began before midnight, and only then" {
+  var history = History()
+  _ = history.click("ann", minute(midnight) - 1us)
+  _ = history.click("bob", minute(midnight))
+  history.finalize_first_day()
+  expect not history.is_after_final_visits("ann", minute(midnight) - 1us)
+  expect history.is_after_final_visits("bob", minute(midnight))
 }
 
 test "the rules refuse an exclusion that reaches a final day, and any change to one" {

@@ -183,6 +183,25 @@ spec fn History.answer_to(self, event: Event) -> Arrival {
   if @is_too_late(event.visitor, event.at) { :late } else { :accepted }
 }
 
+spec fn is_between(since: Moment?, at: Moment, limit: Moment) -> Bool {
+  at <= limit and if since is some(earlier) { earlier < at }
+}
+
+// Whether these are just the saved visits that are near that moment.
+spec fn History.has_nearby(self, nearby: Nearby) -> Bool {
+  (every visit in nearby.visits {
+    @end_of(nearby.visitor, visit.start) == visit.end
+      and @visit_is_near(nearby.visitor, visit.start, nearby.at)
+  })
+    and if @visits_are_apart() {
+      every start: Moment {
+        if @visit_is_near(nearby.visitor, start, nearby.at) {
+          any visit in nearby.visits { visit.start == start }
+        }
+      }
+    }
+}
+
 // Whether `joined` covers this time and the visits that are near it, and nothing more.
 spec fn History.would_form(self, visitor: Visitor, at: Moment, joined: Visit) -> Bool {
   joined.start <= at <= joined.end
