@@ -1,7 +1,7 @@
 # Notes
 
 ## Open questions about the spec
-- **Should EXCLUDE reach days that were already final?** Its ticket says that it covers the events that are already saved, but SPEC.md and rules 3 and 11 say that final figures never change. The rules win, so the visitor stays in those days' figures, also where they're part of a provisional reply. Taking them out would mean giving up those rules.
+None.
 
 ## Rules that must always hold
 1. No step ever shows more visits than the step before it, or in FOLLOW more visitors.
@@ -34,6 +34,7 @@
 - A FOLLOW is `final` if the period's last day and the `days` days after it are all final. One that looks past 9999-12-31 never is.
 - A FOLLOW whose `days` isn't digits alone, or is over 30, gets `ERR args`, whatever else is wrong with it. Leading zeros are allowed.
 - EXCLUDE leaves out each of the visitor's visits that began on a day that wasn't final when they were first excluded. Those stay out once their day is final. A visit of a day that was already final stays whole, even if it ran past midnight.
+- EXCLUDE doesn't reach days that were already final, even where they're part of a provisional reply.
 - FOLLOW sees the same visits as REPORT. So it follows an excluded visitor through the days that were already final, and no further.
 - A request is parsed before its role is checked, so a malformed EXCLUDE gets `ERR args` or `ERR name` from anyone. A token that isn't UTF-8 gets `ERR name`, but one that takes the line over 4,096 bytes gets `ERR long`.
 - Two events with the same visitor, time and name are one event. Times are kept to the microsecond, and a leap second counts as the next day's first.

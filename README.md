@@ -45,6 +45,13 @@ The second batch joined k3f9's two visits into one. The third came after the day
       (export PROGRAM=$PWD/tmp/main PORT=7001; cd "$(mktemp -d)" && "$OLDPWD/tmp/slow")
     done
 
+### Taking a safe copy
+1. Stop the server with SIGTERM, and wait until it has exited with code 0.
+2. Copy the whole data folder, as with `cp -a data copy`, and check that the copy succeeded.
+3. Start the server again. Apps can safely resend the batches that got no reply.
+
+**Don't copy the folder of a server that's running, or that was killed.** After a crash, start it and stop it cleanly first. If such a copy's log is cut short, that looks just like a crash in mid-write, so the server may start from it without the later writes. Events and exclusions can then be missing, and **a final day can be provisional again, with other figures.** After a clean stop, the server notices a log that's cut short, and exits with code 4.
+
 ## The protocol
 | Request | Who | What it does |
 |-|-|-|
@@ -166,8 +173,9 @@ src/history_terms.stet, src/reports_proofs.stet, src/attempts_terms.stet and src
 - There's no TLS, so put it behind a proxy that has it if tokens cross a network.
 - Anyone who can connect can send events, since an app can't keep a secret. So they can skew an open day's figures, make its report slow, or fill the disk.
 - An address on the Internet can hold half of the connections by keeping them busy, and a private one can hold them all. So a proxy has to limit each client's connections itself.
+- An event's time is believed, since the server can't know the true one. If an app's clock dates `land` in 2026 and the other steps in 2036, they're two visits. The first seems abandoned, and LATE shows nothing. A REPORT from tomorrow to 9999-12-31 shows such visits. Its first line counts them, even if they have no first step.
 - Events are kept for good, at about 150 bytes each. That's how a repeat is recognized, and how a new funnel covers the past.
-- One token's events can come in any order, but a batch steps once over those of its tokens' visits that were lately joined, until the store tidies its files. Just after 100,000 were joined, a batch took about 5 times as long as an ordinary one, and after a million, about 10 times. Other apps wait for that batch.
+- One token's events can come in any order, but a batch steps once over those of its tokens' visits that were lately joined, until the store tidies its files. Just after 100,000 were joined, a batch took up to 5 times as long as an ordinary one, and after a million, up to 10 times. Other apps wait for that batch.
 - Excluded tokens are kept in memory, and no request lists them. Once there is one, a release from before EXCLUDE won't open the data.
 - A report reads every visit in its period, at about 70,000 a second, while the server goes on with other requests. With 3 million events saved, it took in about 13,000 a second.
 - A FOLLOW takes two or three times as long as a report on the same visits. It reads a visit once for each step that its visitor's attempts are waiting for, so at worst 31 times.

@@ -152,6 +152,16 @@ test "the earliest and latest times that can be written are counted" {
   })
 }
 
+test "a report on the future shows the visits that a wrong clock sent there" {
+  with_server(() => {
+    expect send("team", "DEFINE signup land form done") == "OK"
+    expect send_events("app", ["w 2026-04-05T10:00:00Z land", "w 2036-04-05T10:01:00Z form"])
+      == "OK accepted=2 late=0 repeated=0"
+    expect send("team", "REPORT signup 2030-01-01 9999-12-31")
+      == "OK 3 provisional visits=1\nland visits=0\nform visits=0\ndone visits=0"
+  })
+}
+
 test "a final day's figures don't change, though the next day's do" {
   with_server(() => {
     expect send("team", "DEFINE f land done") == "OK"
