@@ -275,9 +275,7 @@ proof fn attempt_goes_on(
   require went_on(trail.history, trail.steps, trail.visitor, visit, before, after), trail.days >= 0
   claim trail.is_open(after, next)
 
-  days_follow_times()
   spec size = before.times.size
-  prove every i in 0..size { after.times[i] == before.times[i] }
   prove every i in size..after.times.size {
     trail.offers(after.day, i, visit.start, after.times[i])
   }

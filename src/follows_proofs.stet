@@ -163,7 +163,6 @@ pub proof fn final_figures_never_change(
   }
 
   prove every i in 0..steps.size { first.figures.steps[i] == second.figures.steps[i] } by {
-    same_returns(first.attempts, second.attempts, i)
     medians.there_is_one_median(
       first.figures.steps[i].typical_delay,
       second.figures.steps[i].typical_delay,
@@ -221,10 +220,4 @@ proof fn same_visitors(
   require second.misses_none(other, period),
     attempts.agree_through(one, other, time.epoch_day(period.last))
   claim every counted in first.counted { second.counted.has(counted) }
-}
-
-proof fn same_returns(one: [Attempt], other: [Attempt], step: Size) {
-  require one.size == other.size
-  require every i in 0..one.size { one[i].returns.has(step) == other[i].returns.has(step) }
-  claim count_returning(one, step) == count_returning(other, step)
 }

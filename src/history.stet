@@ -158,7 +158,6 @@ pub fn History.record_batch(edit self, events: [Event]) -> List<Arrival> {
   in_order = events.sorted_by(event => (event.visitor[..], event.at))
   var arrivals = List<Arrival>(), nearby: Nearby? = none
   for done, event in in_order {
-    invariant if nearby is some(known) { @has_nearby(known) }
     invariant if (old self).is_valid() {
       @is_valid() and @keeps_final_days(old self) and @adds_batch(old self, in_order[..done])
     }
