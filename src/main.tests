@@ -21,11 +21,16 @@ fn with_server(scenario: fn()) {
 
 fn sign_in(connection: Str) { expect send(connection, "AUTH {team_token}") == "OK team" }
 
-// Cuts the power, starts the server again, and signs in the connection named "after".
-fn restart() {
-  power_loss()
+// Starts the server after it has stopped, and gives "team" a new connection that's signed in.
+fn start_again() {
   start([])
-  sign_in("after")
+  close("team")
+  sign_in("team")
+}
+
+fn restart_after_power_loss() {
+  power_loss()
+  start_again()
 }
 
 // Sends a request on the named connection, which stays open. Returns the reply, which is empty if
@@ -34,7 +39,7 @@ fn send(connection: Str, request: Str) -> Text {
   write_bytes(connection, "{request}\n", 10s).bytes().utf8_lossy().trim_end()
 }
 
-fn send_events(connection: Str, events: [Str]) -> Text {
+fn send_events(connection: Str, events: [Text]) -> Text {
   send(connection, "EVENTS {events.size}\n{events.join("\n")}")
 }
 
@@ -45,8 +50,8 @@ test "a funnel keeps its steps, even through a power failure" {
     expect send("team", "DEFINE signup land done") == "ERR exists"
     expect send("team", "DEFINE invite open") == "OK"
 
-    restart()
-    expect send("after", "FUNNELS") == "OK 2\ninvite open\nsignup land form done"
+    restart_after_power_loss()
+    expect send("team", "FUNNELS") == "OK 2\ninvite open\nsignup land form done"
   })
 }
 
@@ -80,8 +85,8 @@ test "an event that's sent again is recognized, even after a power failure" {
     event = "ann 2020-03-01T10:00:00.000001Z land"
     expect send_events("app", [event, event]) == "OK accepted=1 late=0 repeated=1"
 
-    restart()
-    expect send_events("after", [event, "ann 2020-03-01T10:00:00.000002Z land"])
+    restart_after_power_loss()
+    expect send_events("team", [event, "ann 2020-03-01T10:00:00.000002Z land"])
       == "OK accepted=1 late=0 repeated=1"
   })
 }
@@ -170,19 +175,19 @@ test "a final day's figures don't change, though the next day's do" {
     figures = "OK 2 final visits=1\nland visits=1\ndone visits=0"
     expect send("team", "REPORT f 2020-03-01") == figures
 
-    restart()
-    batch = [
+    restart_after_power_loss()
+    batch: List<Text> = [
       "ann 2020-03-01T23:50:00Z land",
       "ann 2020-03-02T00:10:00Z done",
       "bob 2020-03-01T12:00:00Z land",
       "bob 2020-03-02T00:00:00Z land",
     ]
-    expect send_events("after", batch) == "OK accepted=1 late=2 repeated=1"
-    expect send_events("after", batch) == "OK accepted=0 late=0 repeated=4"
-    expect send("after", "REPORT f 2020-03-01") == figures
-    expect send("after", "REPORT f 2020-03-01 2020-03-02")
+    expect send_events("team", batch) == "OK accepted=1 late=2 repeated=1"
+    expect send_events("team", batch) == "OK accepted=0 late=0 repeated=4"
+    expect send("team", "REPORT f 2020-03-01") == figures
+    expect send("team", "REPORT f 2020-03-01 2020-03-02")
       == "OK 2 provisional visits=2\nland visits=2\ndone visits=0"
-    expect send("after", "FINALIZE 9999-12-31") == "ERR early"
+    expect send("team", "FINALIZE 9999-12-31") == "ERR early"
   })
 }
 
@@ -201,7 +206,7 @@ test "a late arrival is tallied once, under the day that it would have counted i
     expect send("team", "DEFINE f land done") == "OK"
     _ = send_events("app", ["ann 2020-03-01T23:50:00Z land"])
     expect send("team", "FINALIZE 2020-03-01") == "OK"
-    batch = [
+    batch: List<Text> = [
       "ann 2020-03-02T00:10:00Z done",
       "bob 2020-03-01T12:00:00Z help",
       "cat 2020-02-29T12:00:00Z land",
@@ -258,7 +263,7 @@ test "an app's replies don't depend on the funnels or on other visitors" {
     ]
     for request in requests { expect send("app", request) == "ERR denied" }
 
-    batch = ["an 2020-03-02T00:10:00Z done", "anne 2020-03-02T10:00:00Z land"]
+    batch: List<Text> = ["an 2020-03-02T00:10:00Z done", "anne 2020-03-02T10:00:00Z land"]
     expect send_events("app", batch) == "OK accepted=2 late=0 repeated=0"
   })
 }
@@ -280,7 +285,7 @@ test "the server doesn't start with a token that's for no role" {
 
 // ## Following visitors
 
-const comebacks: [Str] = [
+const events_with_returns: List<Text> = [
   "a 2026-03-01T10:00:00Z land",
   "a 2026-03-01T10:02:00Z form",
   "a 2026-03-01T13:02:00Z done",
@@ -301,33 +306,34 @@ const comebacks: [Str] = [
 ]
 
 // What FOLLOW says of March 1, after its label, with 0 days and with 1.
-const same_day = """
+const figures_allowing_0_days = """
   visitors=6
   land visitors=5
   form visitors=3 returned=0 median_ms=120000
   done visitors=2 returned=1 median_ms=600000
   """
 
-const next_day = """
+const figures_allowing_1_day = """
   visitors=6
   land visitors=5
   form visitors=3 returned=0 median_ms=120000
   done visitors=3 returned=2 median_ms=10800000
   """
 
-const nobody = "land visitors=0\nform visitors=0\ndone visitors=0"
+const unreached_steps = "land visitors=0\nform visitors=0\ndone visitors=0"
 
-fn with_comebacks(scenario: fn()) {
+fn with_returning_visitors(scenario: fn()) {
   with_server(() => {
     expect send("team", "DEFINE signup land form done") == "OK"
-    expect send_events("team", comebacks) == "OK accepted=17 late=0 repeated=0"
+    expect send_events("team", events_with_returns) == "OK accepted=17 late=0 repeated=0"
     scenario()
   })
 }
 
 test "FOLLOW counts someone who comes back the same day, and REPORT doesn't" {
-  with_comebacks(() => {
-    expect send("team", "FOLLOW signup 0 2026-03-01") == "OK 3 provisional {same_day}"
+  with_returning_visitors(() => {
+    expect send("team", "FOLLOW signup 0 2026-03-01")
+      == "OK 3 provisional {figures_allowing_0_days}"
     expect send("team", "REPORT signup 2026-03-01") == """
       OK 3 provisional visits=8
       land visits=5
@@ -338,15 +344,16 @@ test "FOLLOW counts someone who comes back the same day, and REPORT doesn't" {
 }
 
 test "more days bring in someone who comes back after the period" {
-  with_comebacks(() => {
+  with_returning_visitors(() => {
     for days in [1, 2] {
-      expect send("team", "FOLLOW signup {days} 2026-03-01") == "OK 3 provisional {next_day}"
+      expect send("team", "FOLLOW signup {days} 2026-03-01")
+        == "OK 3 provisional {figures_allowing_1_day}"
     }
   })
 }
 
 test "a visitor with two attempts counts once, by the furthest and then the earliest" {
-  with_comebacks(() => {
+  with_returning_visitors(() => {
     for (days, returned) in [(1, 0), (3, 1)] {
       expect send("team", "FOLLOW signup {days} 2026-03-01 2026-03-04") == """
         OK 3 provisional visitors=6
@@ -359,9 +366,11 @@ test "a visitor with two attempts counts once, by the furthest and then the earl
 }
 
 test "a period can have visitors and no attempts, or be at the calendar's end" {
-  with_comebacks(() => {
-    expect send("team", "FOLLOW signup 1 2026-03-02") == "OK 3 provisional visitors=2\n{nobody}"
-    expect send("team", "FOLLOW signup 30 9999-12-31") == "OK 3 provisional visitors=0\n{nobody}"
+  with_returning_visitors(() => {
+    expect send("team", "FOLLOW signup 1 2026-03-02")
+      == "OK 3 provisional visitors=2\n{unreached_steps}"
+    expect send("team", "FOLLOW signup 30 9999-12-31")
+      == "OK 3 provisional visitors=0\n{unreached_steps}"
   })
 }
 
@@ -379,12 +388,11 @@ test "a visitor is followed from the earliest time that can be written to the la
 }
 
 test "a FOLLOW is final once the days after its period are too, and then never changes" {
-  with_comebacks(() => {
-    scenarios.move_clock(time.Date { year: 2026, month: 3, day: 5 }.start_of_day() - Clock.now())
+  with_returning_visitors(() => {
     expect send("team", "FINALIZE 2026-03-01") == "OK"
-    expect send("team", "FOLLOW signup 0 2026-03-01") == "OK 3 final {same_day}"
+    expect send("team", "FOLLOW signup 0 2026-03-01") == "OK 3 final {figures_allowing_0_days}"
     request = "FOLLOW signup 1 2026-03-01"
-    expect send("team", request) == "OK 3 provisional {next_day}"
+    expect send("team", request) == "OK 3 provisional {figures_allowing_1_day}"
 
     expect send_events("team", ["d 2026-03-02T13:00:00Z form", "e 2026-03-01T14:59:00Z land"])
       == "OK accepted=1 late=1 repeated=0"
@@ -401,9 +409,10 @@ test "a FOLLOW is final once the days after its period are too, and then never c
     expect send_events("team", ["c 2026-03-02T12:00:00Z form"]) == "OK accepted=0 late=1 repeated=0"
     expect send("team", request) == "OK 3 final {figures}"
 
-    restart()
-    expect send("after", request) == "OK 3 final {figures}"
-    expect send("after", "FOLLOW signup 30 9999-12-31") == "OK 3 provisional visitors=0\n{nobody}"
+    restart_after_power_loss()
+    expect send("team", request) == "OK 3 final {figures}"
+    expect send("team", "FOLLOW signup 30 9999-12-31")
+      == "OK 3 provisional visitors=0\n{unreached_steps}"
     expect send("reader", request) == "ERR denied"
     expect send("reader", "AUTH {reader_token}") == "OK reader"
     expect send("reader", request) == "OK 3 final {figures}"
@@ -411,20 +420,21 @@ test "a FOLLOW is final once the days after its period are too, and then never c
 }
 
 test "a FOLLOW that's refused leaves the connection open" {
-  with_comebacks(() => {
+  with_returning_visitors(() => {
     for days in ["31 ", "-1 ", ""] {
       expect send("team", "FOLLOW signup {days}2026-03-01") == "ERR args"
     }
 
     expect send("team", "FOLLOW nope 1 2026-03-01") == "ERR missing"
     expect send("team", "FOLLOW signup 1 2026-03-02 2026-03-01") == "ERR day"
-    expect send("team", "FOLLOW signup 0 2026-03-01") == "OK 3 provisional {same_day}"
+    expect send("team", "FOLLOW signup 0 2026-03-01")
+      == "OK 3 provisional {figures_allowing_0_days}"
   })
 }
 
 // ## Excluding visitors
 
-const test_runs: [Str] = [
+const events_with_tester: List<Text> = [
   "g 2026-03-10T09:00:00Z land",
   "g 2026-03-10T09:04:00Z form",
   "h 2026-03-10T10:00:00Z land",
@@ -439,26 +449,29 @@ const test_runs: [Str] = [
 ]
 
 // What REPORT says of March 10, after its label, with the tester and without.
-const with_qa = """
+const report_with_tester = """
   visits=5
   land visits=5
   form visits=4 median_ms=1000
   done visits=1 median_ms=1000
   """
 
-const without_qa = "visits=3\nland visits=3\nform visits=2 median_ms=240000\ndone visits=0"
+const report_without_tester =
+  "visits=3\nland visits=3\nform visits=2 median_ms=240000\ndone visits=0"
 
-fn with_test_runs(scenario: fn()) {
-  with_comebacks(() => {
-    scenarios.move_clock(time.Date { year: 2026, month: 3, day: 15 }.start_of_day() - Clock.now())
-    expect send("team", "FINALIZE 2026-03-02") == "OK"
-    expect send_events("team", test_runs) == "OK accepted=11 late=0 repeated=0"
+fn with_tester(scenario: fn()) {
+  with_server(() => {
+    for write in ["DEFINE signup land form done", "FINALIZE 2026-03-02"] {
+      expect send("team", write) == "OK"
+    }
+
+    expect send_events("team", events_with_tester) == "OK accepted=11 late=0 repeated=0"
     scenario()
   })
 }
 
 fn expect_no_tester(label: Str) {
-  expect send("team", "REPORT signup 2026-03-10") == "OK 3 {label} {without_qa}"
+  expect send("team", "REPORT signup 2026-03-10") == "OK 3 {label} {report_without_tester}"
   expect send("team", "FOLLOW signup 1 2026-03-10") == """
     OK 3 {label} visitors=3
     land visitors=3
@@ -468,7 +481,7 @@ fn expect_no_tester(label: Str) {
 }
 
 test "an EXCLUDE that's refused changes nothing, and leaves the connection open" {
-  with_test_runs(() => {
+  with_tester(() => {
     expect send("reader", "AUTH {reader_token}") == "OK reader"
     refusals: List<(Text, List<u8>, Text)> = [
       ("reader", concat(["EXCLUDE qa\n"]), "denied"),
@@ -483,12 +496,12 @@ test "an EXCLUDE that's refused changes nothing, and leaves the connection open"
       expect reply.bytes() == "ERR {reason}\n" and not reply.is_closed()
     }
 
-    expect send("team", "REPORT signup 2026-03-10") == "OK 3 provisional {with_qa}"
+    expect send("team", "REPORT signup 2026-03-10") == "OK 3 provisional {report_with_tester}"
   })
 }
 
 test "EXCLUDE leaves out just that token's visits, old and new, in every funnel and for good" {
-  with_test_runs(() => {
+  with_tester(() => {
     expect send("team", "EXCLUDE qa") == "OK"
     expect_no_tester("provisional")
     expect send_events("team", ["qa 2026-03-10T14:00:00Z land", "qa 2026-03-10T11:00:00Z land"])
@@ -505,18 +518,18 @@ test "EXCLUDE leaves out just that token's visits, old and new, in every funnel 
     for token in ["QA2", "q"] { expect send("team", "EXCLUDE {token}") == "OK" }
     expect send("team", request) == "OK 3 provisional {one_more}"
     expect send("team", "EXCLUDE qa2") == "OK"
-    expect send("team", request) == "OK 3 provisional {without_qa}"
+    expect send("team", request) == "OK 3 provisional {report_without_tester}"
 
     for write in ["DEFINE short land done", "EXCLUDE qa"] { expect send("team", write) == "OK" }
     short = "OK 2 provisional visits=3\nland visits=3\ndone visits=0"
     expect send("team", "REPORT short 2026-03-10") == short
-    restart()
-    expect send("after", "REPORT short 2026-03-10") == short
+    restart_after_power_loss()
+    expect send("team", "REPORT short 2026-03-10") == short
   })
 }
 
 test "an excluded visitor stays out once the day is final, and LATE still counts them" {
-  with_test_runs(() => {
+  with_tester(() => {
     for write in ["EXCLUDE qa", "FINALIZE 2026-03-11"] { expect send("team", write) == "OK" }
     expect_no_tester("final")
     expect send("team", "EXCLUDE qa") == "OK"
@@ -537,10 +550,10 @@ test "a visit that was already final stays whole after an EXCLUDE, and later vis
     ])
     for write in ["FINALIZE 2020-03-01", "EXCLUDE qa"] { expect send("team", write) == "OK" }
 
-    restart()
+    restart_after_power_loss()
     visit = "visits=1\nland visits=1\nform visits=1 median_ms=1000\ndone visits=0"
-    expect send("after", "REPORT f 2020-03-01") == "OK 3 final {visit}"
-    expect send("after", "REPORT f 2020-03-01 2020-03-02") == "OK 3 provisional {visit}"
+    expect send("team", "REPORT f 2020-03-01") == "OK 3 final {visit}"
+    expect send("team", "REPORT f 2020-03-01 2020-03-02") == "OK 3 provisional {visit}"
 
     visitor = """
       visitors=1
@@ -548,9 +561,10 @@ test "a visit that was already final stays whole after an EXCLUDE, and later vis
       form visitors=1 returned=0 median_ms=1000
       done visitors=0
       """
-    expect send("after", "FOLLOW f 0 2020-03-01") == "OK 3 final {visitor}"
-    expect send("after", "FOLLOW f 1 2020-03-01") == "OK 3 provisional {visitor}"
-    expect send("after", "FOLLOW f 0 2020-03-02") == "OK 3 provisional visitors=0\n{nobody}"
+    expect send("team", "FOLLOW f 0 2020-03-01") == "OK 3 final {visitor}"
+    expect send("team", "FOLLOW f 1 2020-03-01") == "OK 3 provisional {visitor}"
+    expect send("team", "FOLLOW f 0 2020-03-02")
+      == "OK 3 provisional visitors=0\nland visitors=0\nform visitors=0\ndone visitors=0"
   })
 }
 
@@ -566,7 +580,7 @@ fn send_clicks(clicks: [Click], edit model: Model) {
     ["accepted", "late", "repeated"].map(kind => "{kind}={arrivals.count(name => name == kind)}")
   lines =
     clicks.map(click => "{click.person.name} {Moment.epoch() + 1us * click.at} {click.page.name}")
-  expect send("team", "EVENTS {lines.size}\n{lines.join("\n")}") == "OK {counts.join(" ")}"
+  expect send_events("team", lines) == "OK {counts.join(" ")}"
 }
 
 // This covers what the proofs stop short of: reading the requests, and the store's own index.
@@ -604,12 +618,7 @@ fn compare_with_model(rounds: LongRounds, exclusions: [(Person, RoundNumber)]) {
         model.exclude(person)
       }
 
-      if number % 2 == 1 {
-        power_loss()
-        start([])
-        close("team")
-        sign_in("team")
-      }
+      if number % 2 == 1 { restart_after_power_loss() }
 
       (one, other) = round.asked
       for (first, last) in [(min(one, other), max(one, other)), (-3, 4)] {
@@ -629,29 +638,28 @@ fn compare_with_model(rounds: LongRounds, exclusions: [(Person, RoundNumber)]) {
 
 // ## Races and failures
 
-const whole_visit: [Str] = [
-  "ann 2020-03-01T10:00:00Z land",
-  "ann 2020-03-01T10:25:00Z help",
-  "ann 2020-03-01T10:50:00Z done",
-]
+// Without the bridge, the other two are separate visits.
+const landing: Text = "ann 2020-03-01T10:00:00Z land"
+const bridge: Text = "ann 2020-03-01T10:25:00Z help"
+const finish: Text = "ann 2020-03-01T10:50:00Z done"
 
-const bridged = "visits=1\nland visits=1\ndone visits=1 median_ms=3000000"
-const apart = "visits=2\nland visits=1\ndone visits=0"
-const left_out = "visits=0\nland visits=0\ndone visits=0"
+// What REPORT says of their day, after its label.
+const report_when_bridged = "visits=1\nland visits=1\ndone visits=1 median_ms=3000000"
+const report_when_apart = "visits=2\nland visits=1\ndone visits=0"
+const report_when_excluded = "visits=0\nland visits=0\ndone visits=0"
 
 // Sends the two ends of the visit, and leaves out the event that bridges them.
 fn set_up_two_visits() {
   expect send("team", "DEFINE f land done") == "OK"
-  _ = send_events("team", [whole_visit[0], whole_visit[2]])
+  _ = send_events("team", [landing, finish])
 }
 
 test "the parts of a visit that several apps send at once are joined" {
   with_server(() => {
     expect send("team", "DEFINE f land done") == "OK"
-    _ = simulate(only: [], () => tasks.map_index(4, i => send_events("app{i}", [
-      whole_visit[i % 3],
-    ])))
-    expect send("team", "REPORT f 2020-03-01") == "OK 2 provisional {bridged}"
+    events = [landing, bridge, finish, landing]
+    _ = simulate(only: [], () => tasks.map_index(4, i => send_events("app{i}", [events[i]])))
+    expect send("team", "REPORT f 2020-03-01") == "OK 2 provisional {report_when_bridged}"
   })
 }
 
@@ -661,14 +669,14 @@ test "an event that races with FINALIZE is either in the figures or late" {
     (receipt, declared) = simulate(
       only: [],
       () => tasks.all(
-        () => send_events("app", [whole_visit[1]]),
+        () => send_events("app", [bridge]),
         () => send("team", "FINALIZE 2020-03-01\nREPORT f 2020-03-01"),
       ),
     )
 
     is_late = receipt == "OK accepted=0 late=1 repeated=0"
     expect is_late or receipt == "OK accepted=1 late=0 repeated=0"
-    figures = "OK 2 final {if is_late { apart } else { bridged }}"
+    figures = "OK 2 final {if is_late { report_when_apart } else { report_when_bridged }}"
     expect declared == "OK\n{figures}"
     expect send("team", "REPORT f 2020-03-01") == figures
     expect send("team", "LATE f 2020-03-01").starts_with("OK 2 events={Int(is_late)}\n")
@@ -678,7 +686,7 @@ test "an event that races with FINALIZE is either in the figures or late" {
 test "a return that races with FINALIZE is either in a final FOLLOW for good, or never" {
   with_server(() => {
     expect send("team", "DEFINE f land done") == "OK"
-    _ = send_events("team", [whole_visit[0]])
+    _ = send_events("team", [landing])
     (receipt, declared) = simulate(
       only: [],
       () => tasks.all(
@@ -712,7 +720,8 @@ test "when EXCLUDE races with FINALIZE, a final report is still the same for goo
     expect one == "OK" and other == "OK"
     figures = send("team", "REPORT f 2020-03-01")
     expect declared == "OK\n{figures}"
-    expect figures == "OK 2 final {apart}" or figures == "OK 2 final {left_out}"
+    expect figures == "OK 2 final {report_when_apart}"
+      or figures == "OK 2 final {report_when_excluded}"
   })
 }
 
@@ -720,14 +729,14 @@ test "when EXCLUDE races with FINALIZE, a final report is still the same for goo
 test "whatever fails, a batch is saved whole or not at all, and is safe to send again" {
   with_server(() => {
     set_up_two_visits()
-    batch = [whole_visit[1], "ann 2020-03-01T10:01:00Z help"]
+    batch: List<Text> = [bridge, "ann 2020-03-01T10:01:00Z help"]
     reply = simulate(() => send_events("app", batch))
 
     retry = send_events("again", batch)
     was_dropped = retry == "OK accepted=2 late=0 repeated=0" and not reply.starts_with("OK")
     expect was_dropped or retry == "OK accepted=0 late=0 repeated=2"
-    restart()
-    expect send("after", "REPORT f 2020-03-01") == "OK 2 provisional {bridged}"
+    restart_after_power_loss()
+    expect send("team", "REPORT f 2020-03-01") == "OK 2 provisional {report_when_bridged}"
   })
 }
 
@@ -735,14 +744,14 @@ test "whatever fails, a day that was confirmed or shown as final stays so" {
   with_server(() => {
     set_up_two_visits()
     reply = simulate(() => send("team", "FINALIZE 2020-03-01"))
-    sign_in("reader")
-    shown = send("reader", "REPORT f 2020-03-01")
-    is_final = shown == "OK 2 final {apart}"
-    expect is_final or (shown == "OK 2 provisional {apart}" and reply != "OK")
+    sign_in("other")
+    shown = send("other", "REPORT f 2020-03-01")
+    is_final = shown == "OK 2 final {report_when_apart}"
+    expect is_final or (shown == "OK 2 provisional {report_when_apart}" and reply != "OK")
 
-    restart()
-    _ = send_events("after", [whole_visit[1]])
-    if is_final { expect send("after", "REPORT f 2020-03-01") == shown }
+    restart_after_power_loss()
+    _ = send_events("team", [bridge])
+    if is_final { expect send("team", "REPORT f 2020-03-01") == shown }
   })
 }
 
@@ -751,12 +760,12 @@ test "whatever fails, an EXCLUDE that was confirmed is never lost, and is safe t
     set_up_two_visits()
     reply = simulate(() => send("team", "EXCLUDE ann"))
 
-    restart()
-    shown = send("after", "REPORT f 2020-03-01")
-    was_dropped = shown == "OK 2 provisional {apart}" and reply != "OK"
-    expect was_dropped or shown == "OK 2 provisional {left_out}"
-    expect send("after", "EXCLUDE ann") == "OK"
-    expect send("after", "REPORT f 2020-03-01") == "OK 2 provisional {left_out}"
+    restart_after_power_loss()
+    shown = send("team", "REPORT f 2020-03-01")
+    was_dropped = shown == "OK 2 provisional {report_when_apart}" and reply != "OK"
+    expect was_dropped or shown == "OK 2 provisional {report_when_excluded}"
+    expect send("team", "EXCLUDE ann") == "OK"
+    expect send("team", "REPORT f 2020-03-01") == "OK 2 provisional {report_when_excluded}"
   })
 }
 
@@ -764,11 +773,11 @@ test "a batch that can't be saved is refused, and reads go on" {
   with_server(() => {
     set_up_two_visits()
     set_disk_fault(:full)
-    expect send_events("app", [whole_visit[1]]) == "ERR down"
-    expect send("team", "REPORT f 2020-03-01") == "OK 2 provisional {apart}"
+    expect send_events("app", [bridge]) == "ERR down"
+    expect send("team", "REPORT f 2020-03-01") == "OK 2 provisional {report_when_apart}"
 
     set_disk_fault(:ok)
-    expect send_events("app", [whole_visit[1]]) == "OK accepted=1 late=0 repeated=0"
+    expect send_events("app", [bridge]) == "OK accepted=1 late=0 repeated=0"
   })
 }
 
@@ -795,11 +804,10 @@ fn with_saved_crowd(scenario: fn()) {
   with_server(() => {
     for write in ["DEFINE f land", "FINALIZE 2020-03-01"] { expect send("team", write) == "OK" }
     events = List.filled_by(1_000, i => "v{i / 2} 2020-03-0{1 + i % 2}T10:00:00Z land")
-    expect send("team", "EVENTS 1000\n{events.join("\n")}") == "OK accepted=500 late=500 repeated=0"
+    expect send_events("team", events) == "OK accepted=500 late=500 repeated=0"
     scenarios.wait(2m, jumps: 10)
     scenarios.send_sigterm()
-    start([])
-    sign_in("reader")
+    start_again()
     scenario()
   })
 }
@@ -809,14 +817,14 @@ test "a reader who waits gets the figures of one moment, however long the read t
   with_saved_crowd(() => {
     sign_in("writer")
     set_disk_fault(:stalled("data/store"))
-    expect send("reader", request_for(read)) == ""
+    expect send("team", request_for(read)) == ""
     if is_changed { _ = write_bytes("writer", "EXCLUDE v0\n", 1s) }
     scenarios.wait(delay)
     set_disk_fault(:ok)
 
-    reply = write_bytes("reader", "", 10s).bytes().utf8_lossy().trim_end()
+    reply = write_bytes("team", "", 10s).bytes().utf8_lossy().trim_end()
     expect reply == reply_to(read, 500) or (is_changed and reply == reply_to(read, 499))
-    expect send("reader", "FUNNELS") == "OK 1\nf land"
+    expect send("team", "FUNNELS") == "OK 1\nf land"
   })
 }
 
@@ -830,6 +838,6 @@ test "a read of damaged data gets ERR down at once" {
       }
     })
 
-    expect write_bytes("reader", "{request_for(read)}\n", 500ms).bytes() == "ERR down\n"
+    expect write_bytes("team", "{request_for(read)}\n", 500ms).bytes() == "ERR down\n"
   })
 }
