@@ -57,3 +57,18 @@ test "a wrong token closes the connection" {
     expect reply.is_closed()
   })
 }
+
+test "a second AUTH replaces the role" {
+  with_server(() => {
+    expect send("team", "DEFINE signup land form done") == "OK"
+    _ = send_events("team", ["m 2026-05-05T10:00:00Z land"])
+
+    expect send("team", "AUTH {reader_token}") == "OK reader"
+    expect send("team", "EXCLUDE m") == "ERR denied"
+    expect send("team", "REPORT signup 2026-05-05")
+      == "OK 3 provisional visits=1\nland visits=1\nform visits=0\ndone visits=0"
+
+    expect send("team", "AUTH {team_token}") == "OK team"
+    expect send("team", "DEFINE signup land form done") == "OK"
+  })
+}

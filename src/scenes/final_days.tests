@@ -59,3 +59,17 @@ test "a late arrival is tallied once, under the day that it would have counted i
       == "OK 2 events=3\nland events=1\ndone events=1"
   })
 }
+
+test "a late event extends no visit, so the next one starts its own" {
+  with_server(() => {
+    expect send("team", "DEFINE signup land form done") == "OK"
+    expect send_events("team", ["n 2026-05-10T23:50:00Z land"]) == "OK accepted=1 late=0 repeated=0"
+    expect send("team", "FINALIZE 2026-05-10") == "OK"
+    expect send_events("team", ["n 2026-05-11T00:10:00Z form", "n 2026-05-11T00:30:00Z done"])
+      == "OK accepted=1 late=1 repeated=0"
+    expect send("team", "REPORT signup 2026-05-11")
+      == "OK 3 provisional visits=1\nland visits=0\nform visits=0\ndone visits=0"
+    expect send("team", "FOLLOW signup 1 2026-05-10")
+      == "OK 3 provisional visitors=1\nland visitors=1\nform visitors=0\ndone visitors=0"
+  })
+}

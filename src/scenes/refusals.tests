@@ -28,3 +28,20 @@ test "a batch with no valid size closes the connection" {
     expect reply.is_closed()
   })
 }
+
+test "a stranger's request is parsed before it's denied, and only ERR unknown closes" {
+  with_server(() => {
+    refusals: List<(List<u8>, Text)> = [
+      (concat(["EXCLUDE\n"]), "args"),
+      (concat(["EXCLUDE q", [0xff], "\n"]), "name"),
+      (concat(["REPORT signup 2026-02-30\n"]), "day"),
+      (concat(["REPORT nope 2026-05-01\n"]), "denied"),
+      (concat(["EVENTS 1\nq", [0xff], " 2026-05-12T10:00:00Z land\n"]), "name event=1"),
+      (concat(["REPORT q", [0xff], " 2026-05-01\n"]), "unknown"),
+    ]
+    for (request, reason) in refusals {
+      reply = write_bytes("stranger", request, 1s)
+      expect reply.bytes() == "ERR {reason}\n" and reply.is_closed() == (reason == "unknown")
+    }
+  })
+}

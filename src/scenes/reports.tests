@@ -53,3 +53,23 @@ test "a report on the future shows the visits that a wrong clock sent there" {
       == "OK 3 provisional visits=1\nland visits=0\nform visits=0\ndone visits=0"
   })
 }
+
+test "a visit that goes through the funnel twice counts once, by its first time" {
+  with_server(() => {
+    expect send("team", "DEFINE signup land form done") == "OK"
+    expect send_events("team", [
+      "m 2026-05-05T10:00:00Z land",
+      "m 2026-05-05T10:04:00Z form",
+      "m 2026-05-05T10:09:00Z done",
+      "m 2026-05-05T10:10:00Z land",
+      "m 2026-05-05T10:11:00Z form",
+      "m 2026-05-05T10:12:00Z done",
+    ]) == "OK accepted=6 late=0 repeated=0"
+    expect send("team", "REPORT signup 2026-05-05") == """
+      OK 3 provisional visits=1
+      land visits=1
+      form visits=1 median_ms=240000
+      done visits=1 median_ms=300000
+      """
+  })
+}
