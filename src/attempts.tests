@@ -1,10 +1,8 @@
+import ./samples { minute, minutes_per_day, signup_steps }
 import ./visits { Event }
 
-const signup: List<EventName> = ["land", "form", "done"]
-
-fn minute(number: Int) -> Moment { Moment.epoch() + 1m * number }
-
-const day = 24 * 60  // in minutes
+// The minute at which a day starts.
+fn midnight(day_number: Int) -> Int { minutes_per_day * day_number }
 
 // Follows a visitor whose first event starts the period. Returns the minutes at which their
 // furthest attempt reached its steps, and the steps for which they came back.
@@ -16,8 +14,8 @@ fn follow(clicks: [(EventName, Int)], days: Days, last_day: Int = 0) -> (List<In
   }
 
   first = history.visit_after("ann", minute(-1)) else panic("there's a click")
-  period = Period { first: time.date(minute(0)), last: time.date(minute(last_day * day)) }
-  attempt = furthest(history, signup, period, days, "ann", first)
+  period = Period { first: time.date(minute(0)), last: time.date(minute(midnight(last_day))) }
+  attempt = furthest(history, signup_steps, period, days, "ann", first)
   (attempt.times.map(at => at.seconds() / 60), attempt.returns)
 }
 
@@ -34,36 +32,40 @@ test "a step that came too early counts when it's taken again" {
 }
 
 test "an attempt takes in the whole of a visit that begins on its last day, and no later one" {
-  expect follow([("land", 0), ("help", 31 * day - 1), ("form", 31 * day + 5)], 30)
-    == ([0, 31 * day + 5], [1])
-  expect follow([("land", 0), ("form", 31 * day)], 30) == ([0], [])
+  expect follow([("land", 0), ("help", midnight(31) - 1), ("form", midnight(31) + 5)], 30)
+    == ([0, midnight(31) + 5], [1])
+  expect follow([("land", 0), ("form", midnight(31))], 30) == ([0], [])
 }
 
 test "an attempt is for the day that its visit began, even if the first step is after midnight" {
-  clicks: List<(EventName, Int)> = [("help", day - 1), ("land", day + 1), ("form", day + 100)]
-  expect follow(clicks, 0, last_day: 1) == ([day + 1], [])
-  expect follow(clicks, 1) == ([day + 1, day + 100], [1])
+  clicks: List<(EventName, Int)> = [
+    ("help", midnight(1) - 1),
+    ("land", midnight(1) + 1),
+    ("form", midnight(1) + 100),
+  ]
+  expect follow(clicks, 0, last_day: 1) == ([midnight(1) + 1], [])
+  expect follow(clicks, 1) == ([midnight(1) + 1, midnight(1) + 100], [1])
 }
 
 test "a first step after the period starts no attempt" {
-  expect follow([("help", 0), ("land", day), ("form", day + 1)], 5) == ([], [])
+  expect follow([("help", 0), ("land", midnight(1)), ("form", midnight(1) + 1)], 5) == ([], [])
 }
 
 test "the furthest attempt is used, and of those the earliest" {
-  clicks: List<(EventName, Int)> = [("land", 0), ("land", day), ("form", 2 * day)]
+  clicks: List<(EventName, Int)> = [("land", 0), ("land", midnight(1)), ("form", midnight(2))]
   expect follow(clicks, 0, last_day: 2) == ([0], [])
-  expect follow(clicks, 1, last_day: 2) == ([day, 2 * day], [1])
-  expect follow(clicks, 2, last_day: 2) == ([0, 2 * day], [1])
+  expect follow(clicks, 1, last_day: 2) == ([midnight(1), midnight(2)], [1])
+  expect follow(clicks, 2, last_day: 2) == ([0, midnight(2)], [1])
 }
 
 test "attempts that are at different steps each go on from their own" {
   clicks: List<(EventName, Int)> = [
     ("land", 0),
     ("form", 1),
-    ("land", day),
-    ("form", day + 100),
-    ("done", 2 * day),
+    ("land", midnight(1)),
+    ("form", midnight(1) + 100),
+    ("done", midnight(2)),
   ]
-  expect follow(clicks, 1, last_day: 1) == ([day, day + 100, 2 * day], [1, 2])
-  expect follow(clicks, 2, last_day: 1) == ([0, 1, 2 * day], [2])
+  expect follow(clicks, 1, last_day: 1) == ([midnight(1), midnight(1) + 100, midnight(2)], [1, 2])
+  expect follow(clicks, 2, last_day: 1) == ([0, 1, midnight(2)], [2])
 }

@@ -1,8 +1,8 @@
-const steps: List<EventName> = ["land", "form", "done"]
+import ./samples { signup_steps }
 
 // Returns the seconds at which these events reach the steps.
 fn seconds_of_steps(events: [(EventName, Int)]) -> List<Int> {
-  var progress = Progress(steps, Moment.epoch())
+  var progress = Progress(signup_steps, Moment.epoch())
   for (name, second) in events.sorted_by(event => event.1) {
     progress.add(name, Moment.from_seconds(second))
   }

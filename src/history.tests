@@ -1,4 +1,4 @@
-fn minute(number: Int) -> Moment { Moment.epoch() + 1m * number }
+import ./samples { minute, minutes_per_day }
 
 fn History.click(edit self, visitor: Visitor, at: Moment) -> Arrival {
   @record_batch([Event { visitor, at, name: "click" }])[0]
@@ -48,17 +48,21 @@ test "the index misses none of a period's visits" (
 ) {
   var history = History()
   for (is_ann, day, offset) in clicks {
-    _ = history.click(if is_ann { "ann" } else { "bob" }, minute(24 * 60 * day + 15 * offset))
+    _ = history.click(
+      if is_ann { "ann" } else { "bob" },
+      minute(minutes_per_day * day + 15 * offset),
+    )
   }
 
-  (from, until) = (minute(24 * 60 * min(one, other)), minute(24 * 60 * (max(one, other) + 1)))
+  (from, until) =
+    (minute(minutes_per_day * min(one, other)), minute(minutes_per_day * (max(one, other) + 1)))
   var listed = List<VisitKey>()
   period = Period { first: time.date(from), last: time.date(until - 1us) }
   history.each_visit(period, (visitor, visit) => listed.push((visitor, visit.start)))
   expect listed.sorted() == history.visits.all().keys().filter(key => from <= key.1 < until)
 }
 
-const midnight = 24 * 60  // the first minute of the second day
+const midnight = minutes_per_day  // the first minute of the second day
 
 fn History.finalize_first_day(edit self) { @finalize(time.date(minute(0)), minute(midnight)) }
 

@@ -204,6 +204,12 @@ pub fn LongRound.all_clicks(self) -> List<Click> {
   if @stay is some(stay) { clicks + stay.clicks() } else { clicks }
 }
 
+// The first and last days to ask about after this round: its own choice, and then all of them.
+pub fn LongRound.periods(self) -> List<(Int, Int)> {
+  (one, other) = @asked
+  [(min(one, other), max(one, other)), (-3, 4)]
+}
+
 pub type LongRounds = List<LongRound> where it.size <= 4
 
 pub type RoundNumber = Int where 0 <= it <= 3

@@ -1,17 +1,17 @@
-// Compares the replies with those of the slow model in model.tests.
-import time
+// Compares the replies with those of the slow model in model.tests, and with one another.
+import time { Date }
 import ./funnels { Funnel }
 import ./model {
-  Click, Exclusions, LongRounds, Model, Page, Person, Spot, Stay, model_funnels, one_day,
-  one_minute,
+  Click, Exclusions, LongRounds, Model, Page, Person, RoundNumber, Spot, Stay, model_funnels,
+  one_day, one_minute,
 }
 import ./visits { Event }
 
 // ## The real code
 
-fn date_of(day: Int) -> time.Date { time.date(Moment.epoch() + 24h * day) }
-
-fn days(first: Int, last: Int) -> Period { Period { first: date_of(first), last: date_of(last) } }
+fn days(first: Int, last: Int) -> Period {
+  Period { first: Date.from_day_number(first), last: Date.from_day_number(last) }
+}
 
 fn new_state() -> State {
   var state = State.new()
@@ -28,7 +28,7 @@ fn record(edit state: State, click: Click) -> Arrival {
 }
 
 fn finalize(edit state: State, day: Int) {
-  state.history.finalize(date_of(day), Moment.epoch() + 24h * 100)
+  state.history.finalize(Date.from_day_number(day), Moment.epoch() + 24h * 100)
 }
 
 // With no room for delays, a median takes several passes, as it does in a very large period.
@@ -42,7 +42,33 @@ fn follow_in_passes(state: State, name: FunnelName, more: Days, period: Period) 
   )
 }
 
-// ## Both, side by side
+// ## Inputs
+
+// Everything happens near the end of day 0, so that visits often meet, tie and cross it.
+type Slot = Int where -9 <= it <= 9  // tens of minutes from midnight
+type FirstTwoDays = Int where 0 <= it <= 1
+
+data NightClick { person: Person, slot: Slot, page: Page }
+data NightRound { clicks: List<NightClick>, then_finalize: FirstTwoDays? }
+
+fn NightClick.click(self) -> Click {
+  Click { person: @person, at: one_day + 10 * one_minute * @slot, page: @page }
+}
+
+type Week = Int where 0 <= it <= 9
+
+// The same click every day for a while, so that many attempts are open at once.
+data Habit { person: Person, page: Page, week: Week, spot: Spot, repeats: Days }
+
+type Habits = List<Habit> where it.size <= 12
+
+fn Habit.clicks(self) -> List<Click> {
+  List.filled_by(1 + @repeats, day => {
+    Click { person: @person, at: @spot.at() + one_day * (7 * @week + day), page: @page }
+  })
+}
+
+// ## Against the model
 
 type Pair { state: State = new_state(), model: Model = Model {} }
 
@@ -78,19 +104,6 @@ fn Pair.compare_follow(self, more: Days, first: Int, last: Int) {
   }
 }
 
-// ## One busy midnight
-
-// Everything happens near the end of day 0, so that visits often meet, tie and cross it.
-type Slot = Int where -9 <= it <= 9  // tens of minutes from midnight
-type FirstTwoDays = Int where 0 <= it <= 1
-
-data NightClick { person: Person, slot: Slot, page: Page }
-data NightRound { clicks: List<NightClick>, then_finalize: FirstTwoDays? }
-
-fn NightClick.click(self) -> Click {
-  Click { person: @person, at: one_day + 10 * one_minute * @slot, page: @page }
-}
-
 test "every reply agrees with the model" (rounds: List<NightRound>) {
   set_time_limit(120s)
   var pair = Pair {}
@@ -101,40 +114,30 @@ test "every reply agrees with the model" (rounds: List<NightRound>) {
   }
 }
 
-test "neither the order of arrivals nor repeats change the figures" (clicks: List<NightClick>) {
-  var as_sent = new_state(), in_order = new_state()
-  for sent in clicks + clicks { _ = record(edit as_sent, sent.click()) }
-  for sent in clicks.sorted_by(sent => sent.slot) { _ = record(edit in_order, sent.click()) }
-  for day in 0..=1 {
-    expect report(as_sent, "signup", days(day, day)) == report(in_order, "signup", days(day, day))
+fn compare_over_rounds(rounds: LongRounds, exclusions: [(Person, RoundNumber)]) {
+  var pair = Pair {}
+  for number, round in rounds {
+    pair.send(round.all_clicks())
+    if round.then_finalize is some(day) { pair.finalize(day) }
+    for (person, after) in exclusions {
+      if after == number { pair.exclude(person) }
+    }
+
+    for (first, last) in round.periods() { pair.compare(first, last) }
   }
 }
-
-test "nothing that arrives changes a final day's report" (
-  early: List<NightClick>,
-  later: List<NightClick>,
-) {
-  var state = new_state()
-  for sent in early { _ = record(edit state, sent.click()) }
-  finalize(edit state, 0)
-  declared = report(state, "signup", days(0, 0))
-  for sent in later { _ = record(edit state, sent.click()) }
-  expect report(state, "signup", days(0, 0)) == declared
-}
-
-// ## Several days, to the microsecond
 
 test "every reply agrees with the model, over several days" (rounds: LongRounds) {
   set_time_limit(120s)
-  var pair = Pair {}
-  for round in rounds {
-    pair.send(round.all_clicks())
-    if round.then_finalize is some(day) { pair.finalize(day) }
+  compare_over_rounds(rounds, [])
+}
 
-    (one, other) = round.asked
-    pair.compare(min(one, other), max(one, other))
-    pair.compare(-3, 4)
-  }
+test "every reply agrees with the model, as visitors are excluded" (
+  rounds: LongRounds,
+  exclusions: Exclusions,
+) {
+  set_time_limit(120s)
+  compare_over_rounds(rounds, exclusions)
 }
 
 test "a visit that spans four days counts on the first, and so does what comes too late for it" {
@@ -158,21 +161,6 @@ test "a visit that spans four days counts on the first, and so does what comes t
   }
 }
 
-// ## People who keep coming back
-
-type Week = Int where 0 <= it <= 9
-
-// The same click every day for a while, so that many attempts are open at once.
-data Habit { person: Person, page: Page, week: Week, spot: Spot, repeats: Days }
-
-type Habits = List<Habit> where it.size <= 12
-
-fn Habit.clicks(self) -> List<Click> {
-  List.filled_by(1 + @repeats, day => {
-    Click { person: @person, at: @spot.at() + one_day * (7 * @week + day), page: @page }
-  })
-}
-
 test "FOLLOW agrees with the model, over two months" (
   habits: Habits,
   more: Days,
@@ -186,25 +174,27 @@ test "FOLLOW agrees with the model, over two months" (
   pair.compare_follow(30, -3, 40)
 }
 
-// ## Excluded visitors
+// ## What must not change the figures
 
-test "every reply agrees with the model, as visitors are excluded" (
-  rounds: LongRounds,
-  exclusions: Exclusions,
-) {
-  set_time_limit(120s)
-  var pair = Pair {}
-  for number, round in rounds {
-    pair.send(round.all_clicks())
-    if round.then_finalize is some(day) { pair.finalize(day) }
-    for (person, after) in exclusions {
-      if after == number { pair.exclude(person) }
-    }
-
-    (one, other) = round.asked
-    pair.compare(min(one, other), max(one, other))
-    pair.compare(-3, 4)
+test "neither the order of arrivals nor repeats change the figures" (clicks: List<NightClick>) {
+  var as_sent = new_state(), in_order = new_state()
+  for sent in clicks + clicks { _ = record(edit as_sent, sent.click()) }
+  for sent in clicks.sorted_by(sent => sent.slot) { _ = record(edit in_order, sent.click()) }
+  for day in 0..=1 {
+    expect report(as_sent, "signup", days(day, day)) == report(in_order, "signup", days(day, day))
   }
+}
+
+test "nothing that arrives changes a final day's report" (
+  early: List<NightClick>,
+  later: List<NightClick>,
+) {
+  var state = new_state()
+  for sent in early { _ = record(edit state, sent.click()) }
+  finalize(edit state, 0)
+  declared = report(state, "signup", days(0, 0))
+  for sent in later { _ = record(edit state, sent.click()) }
+  expect report(state, "signup", days(0, 0)) == declared
 }
 
 // What REPORT and FOLLOW say of the period.

@@ -1,15 +1,13 @@
 // Compares the whole server with the slow model in ../model.tests.
-import time
+import time { Date }
 import server/scenarios
 import /src/main { restart_after_power_loss, send, send_events, with_server }
 import /src/model { Click, Exclusions, LongRounds, Model, Person, RoundNumber, model_funnels }
 
 with scenarios
 
-fn day_text(day: Int) -> Text { "{time.date(Moment.epoch() + 24h * day)}" }
-
-// Sends the clicks as one batch, and checks the receipt.
-fn send_clicks(clicks: [Click], edit model: Model) {
+// Gives the clicks to the model, and to the server as one batch, whose receipt has to agree.
+fn send_to_both(clicks: [Click], edit model: Model) {
   var arrivals = List<Text>()
   for click in clicks { arrivals.push(model.record(click).name) }
   counts =
@@ -42,9 +40,9 @@ fn compare_with_model(rounds: LongRounds, exclusions: [(Person, RoundNumber)]) {
     var model = Model {}
     for number, round in rounds {
       clicks = round.all_clicks()
-      if not clicks.is_empty() { send_clicks(clicks, edit model) }
+      if not clicks.is_empty() { send_to_both(clicks, edit model) }
       if round.then_finalize is some(day) {
-        expect send("team", "FINALIZE {day_text(day)}") == "OK"
+        expect send("team", "FINALIZE {Date.from_day_number(day)}") == "OK"
         model.finalize(day)
       }
 
@@ -56,14 +54,13 @@ fn compare_with_model(rounds: LongRounds, exclusions: [(Person, RoundNumber)]) {
 
       if number % 2 == 1 { restart_after_power_loss() }
 
-      (one, other) = round.asked
-      for (first, last) in [(min(one, other), max(one, other)), (-3, 4)] {
+      for (first, last) in round.periods() {
+        period = "{Date.from_day_number(first)} {Date.from_day_number(last)}"
         for (name, steps) in model_funnels {
-          asked = "{name} {day_text(first)} {day_text(last)}"
-          expect send("team", "REPORT {asked}") == model.report(steps, first, last)
-          expect send("team", "LATE {asked}") == model.late_report(steps, first, last)
+          expect send("team", "REPORT {name} {period}") == model.report(steps, first, last)
+          expect send("team", "LATE {name} {period}") == model.late_report(steps, first, last)
           for days in 0..=2 {
-            expect send("team", "FOLLOW {name} {days} {day_text(first)} {day_text(last)}")
+            expect send("team", "FOLLOW {name} {days} {period}")
               == model.follow(steps, days, first, last)
           }
         }
