@@ -4,6 +4,15 @@ fn History.click(edit self, visitor: Visitor, at: Moment) -> Arrival {
   @record_batch([Event { visitor, at, name: "click" }])[0]
 }
 
+const midnight = minutes_per_day  // the first minute of the second day
+
+fn History.finalize_first_day(edit self) { @finalize(time.date(minute(0)), minute(midnight)) }
+
+type Day = Int where -2 <= it <= 2
+type Offset = Int where -5 <= it <= 5  // quarters of an hour from midnight
+
+// ## Forming visits
+
 // Returns the first and last minutes of each visit that these clicks form.
 fn visits_from(minutes: [Int]) -> List<(Int, Int)> {
   var history = History()
@@ -37,35 +46,6 @@ test "visitors don't share visits, even if one token begins with the other" {
   expect history.visits.size() == 2
 }
 
-type Day = Int where -2 <= it <= 2
-type Offset = Int where -5 <= it <= 5  // quarters of an hour from midnight
-
-// The proofs about reports take this as given. Joining visits can move one to the day before.
-test "the index misses none of a period's visits" (
-  clicks: List<(Bool, Day, Offset)>,
-  one: Day,
-  other: Day,
-) {
-  var history = History()
-  for (is_ann, day, offset) in clicks {
-    _ = history.click(
-      if is_ann { "ann" } else { "bob" },
-      minute(minutes_per_day * day + 15 * offset),
-    )
-  }
-
-  (from, until) =
-    (minute(minutes_per_day * min(one, other)), minute(minutes_per_day * (max(one, other) + 1)))
-  var listed = List<VisitKey>()
-  period = Period { first: time.date(from), last: time.date(until - 1us) }
-  history.each_visit(period, (visitor, visit) => listed.push((visitor, visit.start)))
-  expect listed.sorted() == history.visits.all().keys().filter(key => from <= key.1 < until)
-}
-
-const midnight = minutes_per_day  // the first minute of the second day
-
-fn History.finalize_first_day(edit self) { @finalize(time.date(minute(0)), minute(midnight)) }
-
 fn around_midnight(clicks: [(Bool, Offset)]) -> List<Event> {
   clicks.map(((is_ann, offset)) => {
     visitor: Visitor = if is_ann { "ann" } else { "bob" }
@@ -90,6 +70,32 @@ test "a batch saves and answers as its events would one at a time" (
   expect together.visits.all().to_list() == singly.visits.all().to_list()
   expect together.late_events.all().keys() == singly.late_events.all().keys()
 }
+
+// ## Finding visits
+
+// The proofs about reports take this as given. Joining visits can move one to the day before.
+test "the index misses none of a period's visits" (
+  clicks: List<(Bool, Day, Offset)>,
+  one: Day,
+  other: Day,
+) {
+  var history = History()
+  for (is_ann, day, offset) in clicks {
+    _ = history.click(
+      if is_ann { "ann" } else { "bob" },
+      minute(minutes_per_day * day + 15 * offset),
+    )
+  }
+
+  (from, until) =
+    (minute(minutes_per_day * min(one, other)), minute(minutes_per_day * (max(one, other) + 1)))
+  var listed = List<VisitKey>()
+  period = Period { first: time.date(from), last: time.date(until - 1us) }
+  history.each_visit(period, (visitor, visit) => listed.push((visitor, visit.start)))
+  expect listed.sorted() == history.visits.all().keys().filter(key => from <= key.1 < until)
+}
+
+// ## Final days and exclusions
 
 test "a day can be final as soon as it's over, and an earlier one doesn't reopen it" {
   var history = History()
@@ -124,6 +130,8 @@ test "an exclusion covers just the days that weren't final when it was first mad
   expect history.leaves_out("qa", minute(midnight))
   expect not history.leaves_out(each("q", "QA", "qa2"), minute(midnight))
 }
+
+// ## The rules that guard final days
 
 // Whether the rules allow an edit, when Ann has a final visit that goes on past midnight, and a bot
 // was excluded before that day was final.

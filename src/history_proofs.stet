@@ -103,7 +103,7 @@ pub proof fn answer_hides_other_visitors(one: History, other: History, event: Ev
   claim one.answer_to(event) == other.answer_to(event)
 }
 
-// ## Lemmas for those rules, and for the claims in history.stet
+// ## Lemmas for those rules, and for the claims in history's other parts
 
 // Which events are too late depends only on the final days.
 proof fn lateness_is_kept(before: History, after: History) {
