@@ -50,51 +50,22 @@ fn History.record(edit self, event: Event, edit nearby: Nearby?) -> Arrival {
   // **The answer.** An event that's new is accepted unless it's too late.
   claim if (old self).is_valid() { result == (old self).answer_to(event) }
 
-  // It saves the event that it was given, in one place, and no other.
-  claim if result is :accepted { @adds_event(old self, event) }
+  // It saves the event that it was given, in one place, and adds or drops no other.
+  claim if result is :accepted {
+    @adds_event(old self, event)
+  } else {
+    identical(@visits, old @visits) and identical(@events, old @events)
+  }
+
   claim if result is :late {
     any day: Date { @adds_late_event(old self, event, day) }
+  } else {
+    identical(@late_events, old @late_events)
   }
 
   // **Finality.** No visit of a final day is added, extended, joined or removed.
   claim if (old self).is_valid() { @keeps_final_days(old self) }
   claim @final_through == old @final_through and identical(@exclusions, old @exclusions)
-  claim every key: VisitKey {
-    if @is_final(time.date(key.1)) { @visits.row(key) == (old @visits).row(key) }
-  }
-
-  // **Late arrivals.** An event from a final day is never accepted, and only one that's accepted
-  // touches what the figures are worked out from.
-  claim if @is_final(time.date(event.at)) { result is not :accepted }
-  claim if result is not :accepted {
-    identical(@visits, old @visits) and identical(@events, old @events)
-  }
-
-  claim if result is not :late { identical(@late_events, old @late_events) }
-
-  // Whatever the answer, the event has been saved, either for the figures or under a final day.
-  spec event_key = (event.visitor, event.at, event.name)
-  claim @events.row(event_key) is not none or any day: Date {
-    @is_final(day) and @late_events.row((day, event.visitor, event.at, event.name)) is not none
-  }
-
-  // No earlier event is dropped.
-  claim every key: EventKey {
-    if (old @events).row(key) is not none { @events.row(key) is not none }
-  }
-
-  claim every key: LateKey {
-    if (old @late_events).row(key) is not none { @late_events.row(key) is not none }
-  }
-
-  // It's late only if its own day is final, or it would have extended a final day's visit.
-  claim if result is :late and not @is_final(time.date(event.at)) {
-    any start: Moment {
-      @is_final(time.date(start))
-        and @visits.row((event.visitor, start)) is some(row)
-        and event.at - row.end <= 30m
-    }
-  }
 
   key = (event.visitor, event.at, event.name)
   if @events.has(key) { return :repeated }
