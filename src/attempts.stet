@@ -53,7 +53,7 @@ pub fn furthest(
 
     spec ready = open
     go_through_visit(edit open, history, steps, visitor, visit)
-    next = history.visit_after(visitor, visit.start)
+    next = history.shown_visit_after(visitor, visit.start)
     proof if is_valid {
       search_goes_on(trail, period, ready, open, best, visit, next)
     }

@@ -13,7 +13,7 @@ fn follow(clicks: [(EventName, Int)], days: Days, last_day: Int = 0) -> (List<In
     _ = history.record_batch([Event { visitor: "anne", at: minute(number + 1), name: "done" }])
   }
 
-  first = history.visit_after("ann", minute(-1)) else panic("there's a click")
+  first = history.shown_visit_after("ann", minute(-1)) else panic("there's a click")
   period = Period { first: time.date(minute(0)), last: time.date(minute(midnight(last_day))) }
   attempt = furthest(history, signup_steps, period, days, "ann", first)
   (attempt.times.map(at => at.seconds() / 60), attempt.returns)

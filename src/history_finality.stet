@@ -27,15 +27,10 @@ pub fn guard_final_days(before: History, after: History, edit tx: saved_state.Tx
     after.visits.all_changes(before.visits, (key, _, _) => not before.is_final(time.date(key.1)))
   tx.guard_rule("a final day's visits never change", visits_are_fixed)
 
-  // Each visitor is looked up just once, for the earliest of their events that changed. See
-  // `Nearby` for why.
-  var earliest = Map<Visitor, Moment>()
-  _ = after.events.all_changes(before.events, ((visitor, at, _), _, _) => {
-    earliest[visitor] = min(at, earliest.get(visitor) else at)
-    true
-  })
-
-  events_are_fixed = earliest.all((visitor, at) => before.is_after_final_visits(visitor, at))
+  // If a visitor's earliest change is after their final visits, so are the rest. One search for
+  // each event would be slow (see `Nearby`).
+  events_are_fixed = earliest_changed_events(before, after)
+    .all((visitor, at) => before.is_after_final_visits(visitor, at))
   tx.guard_rule("a final visit's events never change", events_are_fixed)
 
   exclusions_spare_final_days = after.exclusions.all_changes(
@@ -48,11 +43,28 @@ pub fn guard_final_days(before: History, after: History, edit tx: saved_state.Tx
   )
 }
 
+// For each visitor, the time of their earliest event that was added or removed.
+fn earliest_changed_events(before: History, after: History) -> Map<Visitor, Moment> {
+  var earliest = Map<Visitor, Moment>()
+  each_changed_event(before, after, ((visitor, at, _)) => {
+    earliest[visitor] = min(at, earliest.get(visitor) else at)
+  })
+
+  earliest
+}
+
+// The store has no loop over a change's rows, but only `all_changes`, which stops at the first to
+// fail a test. With a test that none fails, it goes through each of them once.
+fn each_changed_event(before: History, after: History, read: fn(EventKey)) {
+  _ = after.events.all_changes(before.events, (key, _, _) => {
+    read(key)
+    true
+  })
+}
+
 // Whether each of the visitor's visits that began on a final day had ended before this time.
 fn History.is_after_final_visits(self, visitor: Visitor, at: Moment) -> Bool {
   last_day = @final_through else return true
-  midnight = last_day.start_of_day() + 24h
-  var started = @visits.all().under(visitor).before(some((visitor, midnight))).reversed()
-  latest = started.next() else return true
-  latest.value().end < at
+  latest = @visit_before(visitor, last_day.start_of_day() + 24h) else return true
+  latest.end < at
 }

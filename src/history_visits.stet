@@ -20,18 +20,37 @@ pub fn History.is_first_in(self, period: Period, visitor: Visitor, visit: Visit)
     }
   }
 
-  @last_two_visits(visitor, none, visit.start)
-    .all(other => other.start == visit.start or time.date(other.start) < period.first)
+  previous = @visit_before(visitor, visit.start) else return true
+  time.date(previous.start) < period.first
 }
 
 // Returns the visitor's first visit that started after this time and isn't left out.
-pub fn History.visit_after(self, visitor: Visitor, at: Moment) -> Visit? {
+pub fn History.shown_visit_after(self, visitor: Visitor, at: Moment) -> Visit? {
   claim if result is some(visit) {
     at < visit.start and @shown_end(visitor, visit.start) == visit.end
   }
 
   claim every start: Moment {
     if at < start and @shown_end(visitor, start) is not none {
+      result is some(visit) and visit.start <= start
+    }
+  }
+
+  visit = try @visit_after(visitor, at)
+
+  // An exclusion covers every day from some day on. So once one of a visitor's visits is left out,
+  // all of their later ones are too, and there's no need to look further.
+  if @leaves_out(visitor, visit.start) { none } else { visit }
+}
+
+// Returns the visitor's first visit that started after this time, even if it's left out.
+fn History.visit_after(self, visitor: Visitor, at: Moment) -> Visit? {
+  claim if result is some(visit) {
+    at < visit.start and @end_of(visitor, visit.start) == visit.end
+  }
+
+  claim every start: Moment {
+    if at < start and @end_of(visitor, start) is not none {
       result is some(visit) and visit.start <= start
     }
   }
@@ -57,7 +76,42 @@ pub fn History.visit_after(self, visitor: Visitor, at: Moment) -> Visit? {
   }
 
   ((_, start), row) = try rows.first()
-  if @leaves_out(visitor, start) { return none }  // So are all of their later ones.
+  Visit { start, end: row.end }
+}
+
+// Returns the visitor's last visit that started before this time, even if it's left out.
+fn History.visit_before(self, visitor: Visitor, at: Moment) -> Visit? {
+  claim if result is some(visit) {
+    visit.start < at and @end_of(visitor, visit.start) == visit.end
+  }
+
+  claim every start: Moment {
+    if start < at and @end_of(visitor, start) is not none {
+      result is some(visit) and start <= visit.start
+    }
+  }
+
+  walk = @visits.all().under(visitor).before(some((visitor, at))).reversed().limit(1)
+  spec plan = walk.plan
+  prove every start: Moment {
+    if start < at {
+      plan.rows.get((visitor, start)) == @visits.row((visitor, start))
+    }
+  }
+
+  prove every key: VisitKey {
+    if plan.rows.get(key) is some(row) {
+      key.0 == visitor and key.1 < at and @visits.row(key) == row
+    }
+  }
+
+  rows = walk.to_list()
+  prove every (key, row) in rows { key.0 == visitor and key.1 < at and @visits.row(key) == row }
+  prove every key: VisitKey {
+    if plan.rows.get(key) is not none { rows.size > 0 and key <= rows[0].0 }
+  }
+
+  ((_, start), row) = try rows.first()
   Visit { start, end: row.end }
 }
 
