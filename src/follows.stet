@@ -4,11 +4,10 @@ part follows_proofs
 import time { Date }
 import ./attempts { Attempt, Days, Trail }
 import ./figures { Tally }
-import ./history { History }
+import ./history { History, Place, are_visits_of, checked_place, place_of }
 import ./medians { Room }
 import ./names { EventName, Visitor }
 import ./periods { Period }
-import ./reports { Place }
 import ./visits { Visit }
 
 pub data StepFigures { name: EventName, visitors: Int, returned: Int, typical_delay: Duration? }
@@ -87,9 +86,7 @@ type Draft {
   claim if @history.is_valid() {
     are_furthest(@attempts, @counted, @history, @steps, @period, @days)
   }
-  claim every earlier in @counted {
-    @last_place is some(last) and reports.place_of(earlier) <= last
-  }
+  claim every earlier in @counted { @last_place is some(last) and place_of(earlier) <= last }
 
 fn read_visitors(
   history: History,
@@ -117,7 +114,7 @@ fn Draft.add(edit self, visitor: Visitor, visit: Visit) {
       old @counted
     }
 
-  @last_place = reports.checked_place(visitor, visit, @period, @last_place)
+  @last_place = checked_place(visitor, visit, @period, @last_place)
   if not @history.is_first_in(@period, visitor, visit) { return }
 
   attempt = attempts.furthest(@history, @steps, @period, @days, visitor, visit)

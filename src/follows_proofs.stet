@@ -3,7 +3,7 @@ part of follows
 
 // Whether each of these is a visitor's first visit in the period, in the index's order.
 spec fn are_visitors_of(counted: [(Visitor, Visit)], history: History, period: Period) -> Bool {
-  reports.are_visits_of(counted, history, period) and every (visitor, visit) in counted {
+  are_visits_of(counted, history, period) and every (visitor, visit) in counted {
     attempts.is_first_visit(history, period, visitor, visit)
   }
 }
@@ -143,11 +143,7 @@ pub proof fn final_figures_never_change(
 
   same_visitors(then, now, period, first, second)
   same_visitors(now, then, period, second, first)
-  same_members_sorted(
-    first.counted,
-    second.counted,
-    (a, b) => reports.place_of(a) < reports.place_of(b),
-  )
+  same_members_sorted(first.counted, second.counted, (a, b) => place_of(a) < place_of(b))
   prove every i in 0..first.attempts.size {
     first.attempts[i].times == second.attempts[i].times and every step: Size {
       first.attempts[i].returns.has(step) == second.attempts[i].returns.has(step)

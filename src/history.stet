@@ -4,7 +4,7 @@
 // This file has just the tables. Each part does one job with them, and no other module can touch
 // them.
 part history_recording, history_finality, history_exclusions  // These change the tables.
-part history_visits, history_late                             // These read them.
+part history_index, history_visits, history_late              // These read them.
 part history_terms, history_proofs                            // These never run.
 
 import time { Date }

@@ -139,6 +139,25 @@ pub spec fn History.shown_covers(self, visitor: Visitor, start: Moment, at: Mome
   @visit_covers(visitor, start, at) and not @hides(visitor, start)
 }
 
+// ## A period's visits
+
+pub spec fn is_visit_of(visitor: Visitor, visit: Visit, history: History, period: Period) -> Bool {
+  history.shown_end(visitor, visit.start) == visit.end
+    and period.first <= time.date_of(visit.start) <= period.last
+}
+
+pub spec fn place_of(counted: (Visitor, Visit)) -> Place {
+  (visitor, visit) = counted
+  (time.epoch_day(time.date_of(visit.start)), visitor, visit.start)
+}
+
+pub spec fn are_visits_of(counted: [(Visitor, Visit)], history: History, period: Period) -> Bool {
+  (every (visitor, visit) in counted { is_visit_of(visitor, visit, history, period) })
+    and every j in 0..counted.size {
+      every i in 0..j { place_of(counted[i]) < place_of(counted[j]) }
+    }
+}
+
 // ## Changes
 
 // Whether those who were excluded in `before` still are, from just the same days.

@@ -1,14 +1,5 @@
-// Finds the saved visits, and how far each got through a funnel.
+// Finds one visitor's saved visits, and how far each got through a funnel.
 part of history
-
-// Passes `read` each visit that started in the period and isn't left out. No claim can say that an
-// index on disk misses none, so only the tests would notice one that's lost here or in `add_keys`.
-pub fn History.each_visit(self, period: Period, read: fn(Visitor, Visit)) {
-  for row in @visits.all_by(it => it.day).from(period.first).through(period.last) {
-    (visitor, start) = row.key()
-    if not @leaves_out(visitor, start) { read(visitor, Visit { start, end: row.value().end }) }
-  }
-}
 
 // Whether this visit of the period is the visitor's first in it.
 pub fn History.is_first_in(self, period: Period, visitor: Visitor, visit: Visit) -> Bool {

@@ -4,7 +4,7 @@ part reports_proofs
 
 import time { Date }
 import ./figures { Tally }
-import ./history { History }
+import ./history { History, Place, are_visits_of, checked_place, is_visit_of, place_of }
 import ./medians { Room }
 import ./names { EventName, Visitor }
 import ./periods { Period }
@@ -60,21 +60,6 @@ pub fn report(
     counted: draft.counted,
     paths: tally.paths,
   }
-}
-
-// The index gives visits in this order: by the number of their day, and then by their key.
-pub type Place = (Int, Visitor, Moment)
-
-// A proof doesn't know which visits an index on disk gives, so that's checked here.
-pub fn checked_place(visitor: Visitor, visit: Visit, period: Period, previous: Place?) -> Place {
-  day = time.date(visit.start)
-  place: Place = (day.day_number(), visitor, visit.start)
-  is_next = if previous is some(last) { last < place } else { true }
-  if not (is_next and period.first <= day <= period.last) {
-    panic("the index gives just the period's visits, in order")
-  }
-
-  place
 }
 
 // A report that's part of the way through its visits.

@@ -1,23 +1,6 @@
 // What it means for a report to be right, and what follows for any two that are.
 part of reports
 
-spec fn is_visit_of(visitor: Visitor, visit: Visit, history: History, period: Period) -> Bool {
-  history.shown_end(visitor, visit.start) == visit.end
-    and period.first <= time.date_of(visit.start) <= period.last
-}
-
-pub spec fn place_of(counted: (Visitor, Visit)) -> Place {
-  (visitor, visit) = counted
-  (time.epoch_day(time.date_of(visit.start)), visitor, visit.start)
-}
-
-pub spec fn are_visits_of(counted: [(Visitor, Visit)], history: History, period: Period) -> Bool {
-  (every (visitor, visit) in counted { is_visit_of(visitor, visit, history, period) })
-    and every j in 0..counted.size {
-      every i in 0..j { place_of(counted[i]) < place_of(counted[j]) }
-    }
-}
-
 spec fn are_paths_of(
   paths: [List<Moment>],
   counted: [(Visitor, Visit)],
