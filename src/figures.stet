@@ -1,80 +1,54 @@
-// Adds up how far a period's visits got through one funnel.
-import ./medians { Pass, Room }
+// What REPORT and FOLLOW both give. REPORT counts visits, and FOLLOW counts visitors.
+import ./medians
+import ./names { EventName }
+import ./tallies { Tally }
 
-pub type Tally {
-  pub readonly visits: Int,
-  pub readonly reached: List<Int>,  // the number of visits for each step
-  // For each step after the first, how long each visit took to get there from the one before.
-  passes: List<Pass>,
-  // For each visit, the times at which it reached its steps.
-  pub readonly paths: ProofOnly<List<List<Moment>>> = proof_only([]),
-}
-  // **Narrowing.** No step shows more visits than the step before it, or than there are in all.
-  claim every step in 1..@reached.size { @reached[step] <= @reached[step - 1] }
-  claim every count in @reached { 0 <= count <= @visits }
-  claim @visits >= 0 and @passes.size == @reached.size
+pub data Figures { is_final: Bool, total: Int, steps: List<StepFigures> }
 
-  // The counts and the delays are those of the visits that were added.
-  claim @visits == @paths.size
-  claim every step in 0..@reached.size { @reached[step] == count_reaching(@paths, step) }
-  claim every step in 0..@passes.size { @passes[step].delays == delays_before(@paths, step) }
-
-pub spec fn count_reaching(paths: [List<Moment>], step: Int) -> Int {
-  paths.count(times => times.size > step)
+pub data StepFigures {
+  name: EventName,
+  reached: Int,
+  returned: Int?,  // how many came back for it in a later visit, which only FOLLOW counts
+  typical_delay: Duration?,
 }
 
-// How long each visit that reached this step took to get there from the one before.
-pub spec fn delays_before(paths: [List<Moment>], step: Int) -> [Duration] {
-  paths.flat_map(times => if 0 < step < times.size { [times[step] - times[step - 1]] } else { [] })
+// `returned` has a count for each step, or is empty if returns weren't counted.
+pub fn Figures.new(
+  steps: [EventName],
+  tally: Tally,
+  is_final: Bool,
+  returned: [Int] = [],
+) -> Figures {
+  proved require tally.reached.size == steps.size
+  claim result.is_final == is_final and result.sums_up(tally.paths, steps) and result.narrows()
+  claim every i, step in result.steps { step.returned == returned.get(i) }
+
+  by_step = List.filled_by(steps.size, i => {
+    StepFigures {
+      name: steps[i],
+      reached: tally.reached[i],
+      returned: returned.get(i),
+      typical_delay: tally.typical_delay(i),
+    }
+  })
+
+  Figures { is_final, total: tally.total, steps: by_step }
 }
 
-// The steps share the room for delays.
-pub fn Tally.new(step_count: Size, room: Room) -> Tally {
-  claim result.visits == 0 and result.reached.size == step_count and result.paths == []
+// ## Terms for claims
 
-  Tally {
-    visits: 0,
-    reached: List.filled(step_count, 0),
-    passes: List.filled_by(step_count, _ => Pass(room / step_count)),
+// Whether no step shows more than the step before it, or than there are in all.
+pub spec fn Figures.narrows(self) -> Bool {
+  every i, step in @steps {
+    step.reached <= if i == 0 { @total } else { @steps[i - 1].reached }
   }
 }
 
-// Counts a visit that reached its steps at these times.
-pub fn Tally.add(edit self, times: [Moment]) {
-  require times.size <= @reached.size
-
-  // It counts once at each step that it reached, and at no other.
-  claim @visits == old @visits + 1 and @reached.size == old @reached.size
-  claim every step in 0..@reached.size {
-    @reached[step] == (old @reached)[step] + Int(step < times.size)
+// Whether the counts and the medians are exactly those of these ways through the funnel.
+pub spec fn Figures.sums_up(self, paths: [List<Moment>], steps: [EventName]) -> Bool {
+  @total == paths.size and @steps.size == steps.size and every i, step in @steps {
+    step.name == steps[i]
+      and step.reached == tallies.count_reaching(paths, i)
+      and medians.is_median(step.typical_delay, tallies.delays_before(paths, i))
   }
-
-  claim @paths == old @paths + [times]
-
-  @paths = proof_only(@paths + [times])
-  @visits += 1
-  for step in 0..times.size { @reached[step] += 1 }
-  for step in 1..times.size { @passes[step].add(times[step] - times[step - 1]) }
-}
-
-// If not, there were too many delays to keep, and the same visits have to be added to `next`.
-pub fn Tally.has_typical_delays(self) -> Bool { @passes.all(pass => pass.has_answer()) }
-
-pub fn Tally.next(self) -> Tally {
-  claim result.visits == 0 and result.reached.size == @reached.size and result.paths == []
-
-  Tally {
-    visits: 0,
-    reached: List.filled(@reached.size, 0),
-    passes: @passes.map(pass => pass.next()),
-  }
-}
-
-// Returns none for the first step, and for one that no visit reached.
-pub fn Tally.typical_delay(self, step: Size) -> Duration? {
-  // **Delays.** It's the median, over the visits that reached the step, of the time since the one
-  // before.
-  claim medians.is_median(result, delays_before(@paths, step))
-
-  @passes[step].median()
 }

@@ -3,15 +3,13 @@ part follows_proofs
 
 import time { Date }
 import ./attempts { Attempt, Days, Trail }
-import ./figures { Tally }
+import ./tallies { Tally }
+import ./figures { Figures }
 import ./history { History, Place, are_visits_of, checked_place, place_of }
 import ./medians { Room }
 import ./names { EventName, Visitor }
 import ./periods { Period }
 import ./visits { Visit }
-
-pub data StepFigures { name: EventName, visitors: Int, returned: Int, typical_delay: Duration? }
-pub data Figures { is_final: Bool, visitors: Int, steps: List<StepFigures> }
 
 pub data Follow {
   figures: Figures,
@@ -38,30 +36,17 @@ pub fn follow(
   claim result.figures.is_final == are_final(history, period, days)
 
   // No step shows more visitors than the step before it, or than there are in all.
-  claim every i, step in result.figures.steps {
-    step.visitors
-      <= if i == 0 { result.figures.visitors } else { result.figures.steps[i - 1].visitors }
-  }
+  claim result.figures.narrows()
 
   var draft = read_visitors(history, steps, period, days, Tally(steps.size, room))
   while not draft.tally.has_typical_delays() {
     draft = read_visitors(history, steps, period, days, draft.tally.next())
   }
 
-  tally = draft.tally
-  by_step = List.filled_by(steps.size, i => {
-    StepFigures {
-      name: steps[i],
-      visitors: tally.reached[i],
-      returned: draft.returned[i],
-      typical_delay: tally.typical_delay(i),
-    }
-  })
-
   // A day after the calendar's end is never final.
   is_final = period.last.plus_days(days) is some(last) and history.is_final(last)
   Follow {
-    figures: Figures { is_final, visitors: tally.visits, steps: by_step },
+    figures: Figures(steps, draft.tally, is_final, draft.returned),
     counted: draft.counted,
     attempts: draft.attempts,
   }
@@ -73,7 +58,7 @@ type Draft {
   steps: [EventName],
   period: Period,
   days: Days,
-  tally: Tally,         // It's given each visitor's furthest attempt, as if that were one visit.
+  tally: Tally,
   returned: List<Int>,  // for each step, the number of visitors who came back for it
   last_place: Place? = none,
   counted: ProofOnly<List<(Visitor, Visit)>> = proof_only([]),

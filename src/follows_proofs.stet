@@ -47,14 +47,8 @@ pub spec fn Follow.describes(
   are_visitors_of(@counted, history, period)
     and are_furthest(@attempts, @counted, history, steps, period, days)
     and @figures.is_final == are_final(history, period, days)
-    and @figures.visitors == @counted.size
-    and @figures.steps.size == steps.size
-    and every i, step in @figures.steps {
-      step.name == steps[i]
-        and step.visitors == figures.count_reaching(paths_of(@attempts), i)
-        and step.returned == count_returning(@attempts, i)
-        and medians.is_median(step.typical_delay, figures.delays_before(paths_of(@attempts), i))
-    }
+    and @figures.sums_up(paths_of(@attempts), steps)
+    and every i, step in @figures.steps { step.returned == count_returning(@attempts, i) }
 }
 
 // Whether it counted every visitor who has a visit in the period. As with a report, that's up to
@@ -83,9 +77,9 @@ pub proof fn more_time_never_lowers_a_step(
   require first.describes(history, steps, period, days)
   require second.describes(history, steps, wider, more), second.misses_none(history, wider)
   require days <= more, wider.first <= period.first, period.last <= wider.last
-  claim first.figures.visitors <= second.figures.visitors
+  claim first.figures.total <= second.figures.total
   claim every i in 0..steps.size {
-    first.figures.steps[i].visitors <= second.figures.steps[i].visitors
+    first.figures.steps[i].reached <= second.figures.steps[i].reached
   }
 
   visitors_are_distinct(first.counted, history, period)
@@ -108,8 +102,8 @@ pub proof fn more_time_never_lowers_a_step(
   }
 
   prove every step in -1..steps.size {
-    figures.count_reaching(paths_of(first.attempts), step)
-      <= figures.count_reaching(paths_of(second.attempts), step)
+    tallies.count_reaching(paths_of(first.attempts), step)
+      <= tallies.count_reaching(paths_of(second.attempts), step)
   } by {
     each_has_a_match(
       first.counted,
@@ -120,7 +114,7 @@ pub proof fn more_time_never_lowers_a_step(
     )
   }
 
-  prove figures.count_reaching(paths_of(first.attempts), -1) == first.counted.size
+  prove tallies.count_reaching(paths_of(first.attempts), -1) == first.counted.size
 }
 
 // **Final figures.** Once a FOLLOW has said "final", no later one with the same request says
@@ -162,7 +156,7 @@ pub proof fn final_figures_never_change(
     medians.there_is_one_median(
       first.figures.steps[i].typical_delay,
       second.figures.steps[i].typical_delay,
-      figures.delays_before(paths_of(first.attempts), i),
+      tallies.delays_before(paths_of(first.attempts), i),
     )
   }
 }
@@ -191,7 +185,7 @@ proof fn each_has_a_match(
     }
   }
 
-  claim figures.count_reaching(paths, step) <= figures.count_reaching(longer, step)
+  claim tallies.count_reaching(paths, step) <= tallies.count_reaching(longer, step)
   decreases paths.size
 
   if paths.size > 0 {

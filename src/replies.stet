@@ -1,10 +1,11 @@
 // The text of the replies that say more than OK.
 import ./attempts { Days }
+import ./figures { Figures, StepFigures }
 import ./follows
 import ./history { Arrival, History, LateTally }
 import ./names { EventName, FunnelName }
 import ./periods { Period }
-import ./reports { Figures, StepFigures }
+import ./reports
 import ./state { State }
 
 pub fn receipt(arrivals: [Arrival]) -> Text {
@@ -24,27 +25,12 @@ pub fn report(state: State, name: FunnelName, period: Period) -> Text {
       identical(history, state.history)
         and state.funnels.row(name)?.steps == steps
         and days == period
-        and result == report_reply(made.figures)
+        and result == figures_reply(made.figures, "visits")
     }
   }
 
-  figures_text(reports.report(state.history, state.funnel(name).steps, period).figures)
-}
-
-fn figures_text(figures: Figures) -> Text {
-  claim result == report_reply(figures)
-
-  lines = figures.steps.map(step => step_text(step))
-  status = if figures.is_final { "final" } else { "provisional" }
-  listing(lines, " {status} visits={figures.visits}")
-}
-
-fn step_text(step: StepFigures) -> Text {
-  claim "\n".bytes + result.bytes == step_line(step)
-
-  var line = "{step.name} visits={step.visits}"
-  if step.typical_delay is some(delay) { line.add(" median_ms={delay.ms()}") }
-  line
+  made = reports.report(state.history, state.funnel(name).steps, period)
+  figures_text(made.figures, "visits")
 }
 
 pub fn follow(state: State, name: FunnelName, days: Days, period: Period) -> Text {
@@ -55,27 +41,30 @@ pub fn follow(state: State, name: FunnelName, days: Days, period: Period) -> Tex
         and state.funnels.row(name)?.steps == steps
         and over == period
         and more == days
-        and result == follow_reply(made.figures)
+        and result == figures_reply(made.figures, "visitors")
     }
   }
 
-  follow_text(follows.follow(state.history, state.funnel(name).steps, period, days).figures)
+  made = follows.follow(state.history, state.funnel(name).steps, period, days)
+  figures_text(made.figures, "visitors")
 }
 
-fn follow_text(figures: follows.Figures) -> Text {
-  claim result == follow_reply(figures)
+// The unit is the word for what was counted.
+fn figures_text(figures: Figures, unit: Str) -> Text {
+  claim result == figures_reply(figures, unit)
 
-  lines = figures.steps.map(step => follow_step_text(step))
+  lines = figures.steps.map(step => step_text(step, unit))
   status = if figures.is_final { "final" } else { "provisional" }
-  listing(lines, " {status} visitors={figures.visitors}")
+  listing(lines, " {status} {unit}={figures.total}")
 }
 
-fn follow_step_text(step: follows.StepFigures) -> Text {
-  claim "\n".bytes + result.bytes == follow_line(step)
+fn step_text(step: StepFigures, unit: Str) -> Text {
+  claim "\n".bytes + result.bytes == step_line(step, unit)
 
-  var line = "{step.name} visitors={step.visitors}"
+  var line = "{step.name} {unit}={step.reached}"
   if step.typical_delay is some(delay) {
-    line.add(" returned={step.returned} median_ms={delay.ms()}")
+    if step.returned is some(count) { line.add(" returned={count}") }
+    line.add(" median_ms={delay.ms()}")
   }
 
   line
@@ -115,31 +104,18 @@ fn listing(lines: [Text], summary: Str = "") -> Text {
 
 // ## The replies, for claims
 
-spec fn report_reply(figures: Figures) -> [u8] {
+spec fn figures_reply(figures: Figures, unit: Str) -> [u8] {
   label = if figures.is_final { " final" } else { " provisional" }
-  "OK {figures.steps.size}{label} visits={figures.visits}".bytes
-    + figures.steps.flat_map(step => step_line(step))
+  "OK {figures.steps.size}{label} {unit}={figures.total}".bytes
+    + figures.steps.flat_map(step => step_line(step, unit))
 }
 
-spec fn step_line(step: StepFigures) -> [u8] {
-  if step.typical_delay is some(delay) {
-    "\n{step.name} visits={step.visits} median_ms={delay.ms()}".bytes
+spec fn step_line(step: StepFigures, unit: Str) -> [u8] {
+  delay = step.typical_delay else return "\n{step.name} {unit}={step.reached}".bytes
+  if step.returned is some(count) {
+    "\n{step.name} {unit}={step.reached} returned={count} median_ms={delay.ms()}".bytes
   } else {
-    "\n{step.name} visits={step.visits}".bytes
-  }
-}
-
-spec fn follow_reply(figures: follows.Figures) -> [u8] {
-  label = if figures.is_final { " final" } else { " provisional" }
-  "OK {figures.steps.size}{label} visitors={figures.visitors}".bytes
-    + figures.steps.flat_map(step => follow_line(step))
-}
-
-spec fn follow_line(step: follows.StepFigures) -> [u8] {
-  if step.typical_delay is some(delay) {
-    "\n{step.name} visitors={step.visitors} returned={step.returned} median_ms={delay.ms()}".bytes
-  } else {
-    "\n{step.name} visitors={step.visitors}".bytes
+    "\n{step.name} {unit}={step.reached} median_ms={delay.ms()}".bytes
   }
 }
 

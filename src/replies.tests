@@ -33,13 +33,13 @@ fn finalize(edit state: State, day: Int) {
 
 // With no room for delays, a median takes several passes, as it does in a very large period.
 fn report_in_passes(state: State, name: FunnelName, period: Period) -> Text {
-  figures_text(reports.report(state.history, state.funnel(name).steps, period, room: 0).figures)
+  made = reports.report(state.history, state.funnel(name).steps, period, room: 0)
+  figures_text(made.figures, "visits")
 }
 
 fn follow_in_passes(state: State, name: FunnelName, more: Days, period: Period) -> Text {
-  follow_text(
-    follows.follow(state.history, state.funnel(name).steps, period, more, room: 0).figures
-  )
+  made = follows.follow(state.history, state.funnel(name).steps, period, more, room: 0)
+  figures_text(made.figures, "visitors")
 }
 
 // ## Inputs

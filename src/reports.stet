@@ -3,15 +3,13 @@
 part reports_proofs
 
 import time { Date }
-import ./figures { Tally }
+import ./tallies { Tally }
+import ./figures { Figures }
 import ./history { History, Place, are_visits_of, checked_place, is_visit_of, place_of }
 import ./medians { Room }
 import ./names { EventName, Visitor }
 import ./periods { Period }
 import ./visits { Visit }
-
-pub data StepFigures { name: EventName, visits: Int, typical_delay: Duration? }
-pub data Figures { is_final: Bool, visits: Int, steps: List<StepFigures> }
 
 pub data Report {
   figures: Figures,
@@ -37,28 +35,17 @@ pub fn report(
   }
 
   // No step shows more visits than the step before it, or than there are in all.
-  claim every i, step in result.figures.steps {
-    step.visits <= if i == 0 { result.figures.visits } else { result.figures.steps[i - 1].visits }
-  }
+  claim result.figures.narrows()
 
   var draft = read_visits(history, steps, period, Tally(steps.size, room))
   while not draft.tally.has_typical_delays() {
     draft = read_visits(history, steps, period, draft.tally.next())
   }
 
-  tally = draft.tally
-  by_step = List.filled_by(steps.size, i => {
-    StepFigures { name: steps[i], visits: tally.reached[i], typical_delay: tally.typical_delay(i) }
-  })
-
   Report {
-    figures: Figures {
-      is_final: history.is_final(period.last),
-      visits: tally.visits,
-      steps: by_step,
-    },
+    figures: Figures(steps, draft.tally, history.is_final(period.last)),
     counted: draft.counted,
-    paths: tally.paths,
+    paths: draft.tally.paths,
   }
 }
 

@@ -16,13 +16,8 @@ pub spec fn Report.describes(self, history: History, steps: [EventName], period:
   are_visits_of(@counted, history, period)
     and are_paths_of(@paths, @counted, history, steps)
     and @figures.is_final == history.is_final(period.last)
-    and @figures.visits == @counted.size
-    and @figures.steps.size == steps.size
-    and every i, step in @figures.steps {
-      step.name == steps[i]
-        and step.visits == figures.count_reaching(@paths, i)
-        and medians.is_median(step.typical_delay, figures.delays_before(@paths, i))
-    }
+    and @figures.sums_up(@paths, steps)
+    and every step in @figures.steps { step.returned is none }
 }
 
 // Whether it counted every visit of the period that isn't left out. That's up to the store's index,
@@ -73,8 +68,7 @@ pub proof fn events_decide_the_figures(
     one.counts(visitor, at, name) == other.counts(visitor, at, name)
   }
 
-  claim second.figures.visits == first.figures.visits
-    and second.figures.steps == first.figures.steps
+  claim second.figures.total == first.figures.total and second.figures.steps == first.figures.steps
 
   history.events_decide_the_visits(one, other)
   same_rows_give_same_figures(one, other, steps, period, first, second)
@@ -101,8 +95,7 @@ proof fn same_rows_give_same_figures(
     }
   }
 
-  claim second.figures.visits == first.figures.visits
-    and second.figures.steps == first.figures.steps
+  claim second.figures.total == first.figures.total and second.figures.steps == first.figures.steps
 
   same_members_sorted(first.counted, second.counted, (a, b) => place_of(a) < place_of(b))
   prove every i in 0..first.paths.size { first.paths[i] == second.paths[i] } by {
@@ -121,7 +114,7 @@ proof fn same_rows_give_same_figures(
     medians.there_is_one_median(
       first.figures.steps[i].typical_delay,
       second.figures.steps[i].typical_delay,
-      figures.delays_before(first.paths, i),
+      tallies.delays_before(first.paths, i),
     )
   }
 }

@@ -5,6 +5,6 @@ test "a step's delay is measured from the step before, in the visits that reache
     tally.add(seconds.map(second => Moment.from_seconds(second)))
   }
 
-  expect tally.visits == 5 and tally.reached == [4, 3, 2, 0]
+  expect tally.total == 5 and tally.reached == [4, 3, 2, 0]
   expect List.filled_by(4, step => tally.typical_delay(step)) == [none, 20s, 2s, none]
 }
