@@ -18,13 +18,13 @@ pub data Follow {
   attempts: ProofOnly<List<Attempt>>,
 }
 
-// If the period has more delays than there's room for, its visitors are followed more than once.
+// `room` limits how many delays are held at once. It changes no figure.
 pub fn follow(
   history: History,
   steps: [EventName],
   period: Period,
   days: Days,
-  room: Room = 131_072,
+  room: Room = medians.max_room,
 ) -> Follow {
   // **Following.** Its figures are exactly those of the furthest attempts of the visitors that it
   // counted, each of whom has a visit in the period. None is counted twice, and a visit that's left
@@ -38,10 +38,12 @@ pub fn follow(
   // No step shows more visitors than the step before it, or than there are in all.
   claim result.figures.narrows()
 
-  var draft = read_visitors(history, steps, period, days, Tally(steps.size, room))
-  while not draft.tally.has_typical_delays() {
-    draft = read_visitors(history, steps, period, days, draft.tally.next())
-  }
+  draft = tallies.in_passes(
+    steps.size,
+    room,
+    empty => read_visitors(history, steps, period, days, empty),
+    done => done.tally,
+  )
 
   // A day after the calendar's end is never final.
   is_final = period.last.plus_days(days) is some(last) and history.is_final(last)
@@ -53,7 +55,7 @@ pub fn follow(
 }
 
 // Figures that are part of the way through their visitors.
-type Draft {
+type FollowDraft {
   history: read History,
   steps: [EventName],
   period: Period,
@@ -79,18 +81,26 @@ fn read_visitors(
   period: Period,
   days: Days,
   take tally: Tally,
-) -> Draft {
+) -> FollowDraft {
   proved require tally.reached.size == steps.size and tally.paths == []
   claim identical(result.history, history) and result.steps == steps
   claim result.period == period and result.days == days
 
-  var draft = Draft { history, steps, period, days, tally, returned: List.filled(steps.size, 0) }
+  var draft = FollowDraft {
+    history,
+    steps,
+    period,
+    days,
+    tally,
+    returned: List.filled(steps.size, 0),
+  }
+
   history.each_visit(period, (visitor, visit) => draft.add(visitor, visit))
   draft
 }
 
 // A visitor is counted at their first visit in the period, so it needn't remember who it has seen.
-fn Draft.add(edit self, visitor: Visitor, visit: Visit) {
+fn FollowDraft.add(edit self, visitor: Visitor, visit: Visit) {
   proved require @history.shown_end(visitor, visit.start) == visit.end
   claim @counted
     == if attempts.is_first_visit(@history, @period, visitor, visit) {

@@ -3,8 +3,10 @@
 // A pass looks closely at one range of delays. If there are too many in it to keep, it still learns
 // which band of that range has the median, and the next pass looks at just that band.
 
+pub const max_room = 131_072
+
 // How many delays a pass may keep.
-pub type Room = Int where 0 <= it <= 131_072
+pub type Room = Int where 0 <= it <= max_room
 
 const longest_duration = 1us * (1 << 60)  // `forever` is shorter than some delays could be.
 

@@ -18,12 +18,12 @@ pub data Report {
   paths: ProofOnly<List<List<Moment>>>,
 }
 
-// If the period has more delays than there's room for, its visits are read more than once.
+// `room` limits how many delays are held at once. It changes no figure.
 pub fn report(
   history: History,
   steps: [EventName],
   period: Period,
-  room: Room = 131_072,
+  room: Room = medians.max_room,
 ) -> Report {
   // **The report.** Its figures are exactly those of the visits that it counted, each of which is a
   // saved visit of the period that isn't left out. None is counted twice.
@@ -37,10 +37,12 @@ pub fn report(
   // No step shows more visits than the step before it, or than there are in all.
   claim result.figures.narrows()
 
-  var draft = read_visits(history, steps, period, Tally(steps.size, room))
-  while not draft.tally.has_typical_delays() {
-    draft = read_visits(history, steps, period, draft.tally.next())
-  }
+  draft = tallies.in_passes(
+    steps.size,
+    room,
+    empty => read_visits(history, steps, period, empty),
+    done => done.tally,
+  )
 
   Report {
     figures: Figures(steps, draft.tally, history.is_final(period.last)),
@@ -50,7 +52,7 @@ pub fn report(
 }
 
 // A report that's part of the way through its visits.
-type Draft {
+type ReportDraft {
   history: read History,
   steps: [EventName],
   period: Period,
@@ -63,16 +65,21 @@ type Draft {
   claim are_paths_of(@tally.paths, @counted, @history, @steps)
   claim every earlier in @counted { @last_place is some(last) and place_of(earlier) <= last }
 
-fn read_visits(history: History, steps: [EventName], period: Period, take tally: Tally) -> Draft {
+fn read_visits(
+  history: History,
+  steps: [EventName],
+  period: Period,
+  take tally: Tally,
+) -> ReportDraft {
   proved require tally.reached.size == steps.size and tally.paths == []
   claim identical(result.history, history) and result.steps == steps and result.period == period
 
-  var draft = Draft { history, steps, period, tally }
+  var draft = ReportDraft { history, steps, period, tally }
   history.each_visit(period, (visitor, visit) => draft.add(visitor, visit))
   draft
 }
 
-fn Draft.add(edit self, visitor: Visitor, visit: Visit) {
+fn ReportDraft.add(edit self, visitor: Visitor, visit: Visit) {
   proved require @history.shown_end(visitor, visit.start) == visit.end
   claim @counted == old @counted + [(visitor, visit)]
 

@@ -29,6 +29,22 @@ pub spec fn delays_before(paths: [List<Moment>], step: Int) -> [Duration] {
   paths.flat_map(times => if 0 < step < times.size { [times[step] - times[step - 1]] } else { [] })
 }
 
+// Has `read` add a period's visits to an empty tally, and returns the draft in which it did. If
+// they have more delays than there's room for, that's done again until every median is known.
+pub inline fn in_passes<Draft>(
+  step_count: Size,
+  room: Room,
+  read: fn(take Tally) -> Draft,
+  tally_of: fn(Draft) -> read Tally,
+) -> Draft {
+  var empty = Tally(step_count, room)
+  loop {
+    draft = read(empty)
+    if tally_of(draft).has_typical_delays() { return draft }
+    empty = tally_of(draft).next()
+  }
+}
+
 // The steps share the room for delays.
 pub fn Tally.new(step_count: Size, room: Room) -> Tally {
   claim result.total == 0 and result.reached.size == step_count and result.paths == []
@@ -59,9 +75,9 @@ pub fn Tally.add(edit self, times: [Moment]) {
 }
 
 // If not, there were too many delays to keep, and the same visits have to be added to `next`.
-pub fn Tally.has_typical_delays(self) -> Bool { @passes.all(pass => pass.has_answer()) }
+fn Tally.has_typical_delays(self) -> Bool { @passes.all(pass => pass.has_answer()) }
 
-pub fn Tally.next(self) -> Tally {
+fn Tally.next(self) -> Tally {
   claim result.total == 0 and result.reached.size == @reached.size and result.paths == []
 
   Tally {
