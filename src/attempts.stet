@@ -1,10 +1,10 @@
 // Follows one visitor through a funnel, from one visit to the next.
 part attempts_terms, attempts_proofs
 
-import time
+import time { Date }
 import ./history { History }
 import ./names { EventName, Visitor }
-import ./periods { Period }
+import ./periods { Period, days_between }
 import ./visits { Visit }
 
 // How many days an attempt goes on for, after the one on which it starts.
@@ -12,7 +12,7 @@ pub type Days = Int where 0 <= it <= 30
 
 // One with no times hasn't started, since none of its day's visits so far has had the first step.
 pub data Attempt {
-  day: Int,                  // the number of the day that it's for
+  day: Date,                 // the day that it's for
   times: List<Moment> = [],  // when it reached each step
   returns: List<Size> = [],  // the steps that it took in a later visit than the step before
 }
@@ -34,16 +34,15 @@ pub fn furthest(
   // other way of taking them gets further, or as far from an earlier day.
   claim if is_valid { trail.is_furthest(result, period) }
 
-  last_day = period.last.day_number()
-  var best = Attempt { day: day_of(first) }, open = List<Attempt>(), next = some(first)
-  while next is some(visit) and day_of(visit) <= last_day + days {
+  var best = Attempt { day: first.day() }, open = List<Attempt>(), next = some(first)
+  while next is some(visit) and days_between(period.last, visit.day()) <= days {
     invariant if is_valid { trail.is_searched(period, open, best, next) }
 
     spec was_open = open
-    day = day_of(visit)
+    day = visit.day()
     open.retain(attempt => attempt.lasts_until(day, days))
     spec kept = open
-    if day <= last_day and not open.any(attempt => attempt.day == day) {
+    if day <= period.last and not open.any(attempt => attempt.day == day) {
       open.push(Attempt { day })
     }
 
@@ -65,10 +64,8 @@ pub fn furthest(
   best
 }
 
-fn day_of(visit: Visit) -> Int { time.date(visit.start).day_number() }
-
-fn Attempt.lasts_until(self, day: Int, days: Days) -> Bool {
-  day - @day <= if @times.is_empty() { 0 } else { days }
+fn Attempt.lasts_until(self, day: Date, days: Days) -> Bool {
+  days_between(@day, day) <= if @times.is_empty() { 0 } else { days }
 }
 
 fn best_of(so_far: Attempt, others: [Attempt]) -> Attempt {

@@ -19,10 +19,11 @@ pub proof fn more_time_gets_as_far(
   prove is_day_of(wider, attempt.day)
 }
 
-// Whether the two have the same visits up to that day, with the same events in them.
-pub spec fn agree_through(one: History, other: History, day: Int) -> Bool {
+// Whether the two have the same visits until that many days after `last`, with the same events in
+// them.
+pub spec fn agree_through(one: History, other: History, last: Date, days: Int) -> Bool {
   every visitor: Visitor, start: Moment {
-    if day_at(start) <= day {
+    if is_within(day_at(start), days, last) {
       one.shown_end(visitor, start) == other.shown_end(visitor, start)
         and every at: Moment, name: EventName {
           if one.shown_covers(visitor, start, at) {
@@ -45,12 +46,12 @@ pub proof fn visits_decide_the_attempt(
 
   require trail.history.is_valid(), history.is_valid()
   require trail.is_furthest(first, period), other.is_furthest(second, period), trail.days >= 0
-  require agree_through(trail.history, history, time.epoch_day(period.last) + trail.days)
+  require agree_through(trail.history, history, period.last, trail.days)
 
   claim first.times == second.times
   claim every step: Size { first.returns.has(step) == second.returns.has(step) }
 
-  prove every day: Int, step: Int, start: Moment, at: Moment {
+  prove every day: Date, step: Int, start: Moment, at: Moment {
     if is_day_of(period, day) {
       trail.offers(day, step, start, at) == other.offers(day, step, start, at)
     }
@@ -62,10 +63,23 @@ pub proof fn visits_decide_the_attempt(
     prove first.day == second.day
     prove every step in 0..first.times.size { first.times[step] == second.times[step] }
 
-    days_follow_times()
     prove every step in 1..first.times.size {
       trail.share_a_visit(first.times[step - 1], first.times[step])
         == other.share_a_visit(first.times[step - 1], first.times[step])
+    } by {
+      step_is_within_days(trail, period, first, step)
+      step_is_within_days(other, period, first, step)
+    }
+  }
+}
+
+// Only one visit can have the step, so it's the one that the attempt took it in.
+proof fn step_is_within_days(trail: Trail, period: Period, attempt: Attempt, step: Int) {
+  require trail.history.is_valid(), trail.took(attempt), 0 < step < attempt.times.size
+  require is_day_of(period, attempt.day)
+  claim every start: Moment {
+    if trail.history.shown_covers(trail.visitor, start, attempt.times[step]) {
+      is_within(day_at(start), trail.days, period.last)
     }
   }
 }
@@ -76,7 +90,7 @@ spec fn comes_before(at: Moment, next: Visit?) -> Bool {
   if next is some(visit) { at < visit.start } else { true }
 }
 
-spec fn is_past(day: Int, next: Visit?) -> Bool {
+spec fn is_past(day: Date, next: Visit?) -> Bool {
   if next is some(visit) { day < day_at(visit.start) } else { true }
 }
 
@@ -98,7 +112,7 @@ spec fn Trail.is_open(self, attempt: Attempt, next: Visit?) -> Bool {
     and if next is some(visit) { attempt.day <= day_at(visit.start) }
 }
 
-spec fn Trail.has_started(self, day: Int, next: Visit?) -> Bool {
+spec fn Trail.has_started(self, day: Date, next: Visit?) -> Bool {
   any start: Moment, at: Moment { @offers(day, 0, start, at) and comes_before(start, next) }
 }
 
@@ -112,8 +126,7 @@ spec fn Trail.is_searched(
   next: Visit?,
 ) -> Bool {
   (if next is some(visit) {
-    @history.shown_end(@visitor, visit.start) == visit.end
-      and time.epoch_day(period.first) <= day_at(visit.start)
+    @history.shown_end(@visitor, visit.start) == visit.end and period.first <= day_at(visit.start)
   })
     and @is_right(best)
     and is_day_of(period, best.day)
@@ -122,7 +135,7 @@ spec fn Trail.is_searched(
         and is_day_of(period, attempt.day)
         and (attempt.times.size == 0 or is_as_good(best, attempt))
     })
-    and every day: Int {
+    and every day: Date {
       if is_day_of(period, day) and @has_started(day, next) {
         (is_past(day, next) and @cannot_beat(day, best))
           or any attempt in open { attempt.day == day }
@@ -131,7 +144,7 @@ spec fn Trail.is_searched(
 }
 
 spec fn Trail.reaches(self, attempt: Attempt, visit: Visit) -> Bool {
-  day_at(visit.start) <= if attempt.times.size == 0 { attempt.day } else { attempt.day + @days }
+  is_within(day_at(visit.start), if attempt.times.size == 0 { 0 } else { @days }, attempt.day)
 }
 
 // The state once the open attempts are just those that this visit counts for.
@@ -309,7 +322,7 @@ proof fn search_goes_on(
       attempt_goes_on(trail, ready[i], open[i], visit, next)
     }
 
-    prove every day: Int {
+    prove every day: Date {
       if trail.cannot_beat(day, so_far) { trail.cannot_beat(day, best) }
     }
   }
@@ -317,9 +330,7 @@ proof fn search_goes_on(
 
 proof fn search_ends(trail: Trail, period: Period, open: [Attempt], best: Attempt, next: Visit?) {
   require trail.is_searched(period, open, best, next), trail.days >= 0
-  require if next is some(visit) {
-    day_at(visit.start) > time.epoch_day(period.last) + trail.days
-  }
+  require if next is some(visit) { not is_within(day_at(visit.start), trail.days, period.last) }
 
   claim trail.is_furthest(best, period)
 

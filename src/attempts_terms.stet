@@ -5,11 +5,14 @@ part of attempts
 // One visitor's saved events, and what's asked of them.
 pub spec data Trail { history: History, steps: [EventName], visitor: Visitor, days: Int }
 
-// The number of the day on which a visit began.
-pub spec fn day_at(start: Moment) -> Int { time.epoch_day(time.date_of(start)) }
+// The day on which a visit began.
+pub spec fn day_at(start: Moment) -> Date { time.date_of(start) }
 
-pub spec fn is_day_of(period: Period, day: Int) -> Bool {
-  time.epoch_day(period.first) <= day <= time.epoch_day(period.last)
+pub spec fn is_day_of(period: Period, day: Date) -> Bool { period.first <= day <= period.last }
+
+// Whether `day` comes no more than that many days after `from`. Any earlier day does.
+pub spec fn is_within(day: Date, days: Int, from: Date) -> Bool {
+  time.epoch_day(day) <= time.epoch_day(from) + days
 }
 
 pub spec fn is_first_visit(
@@ -29,11 +32,12 @@ pub spec fn is_first_visit(
 
 // Whether the visit that began at `start` has the step at that time, and can count for the attempt
 // of that day. The first step has to be in a visit of the day itself.
-spec fn Trail.offers(self, day: Int, step: Int, start: Moment, at: Moment) -> Bool {
+spec fn Trail.offers(self, day: Date, step: Int, start: Moment, at: Moment) -> Bool {
   0 <= step < @steps.size
     and @history.counts(@visitor, at, @steps[step])
     and @history.shown_covers(@visitor, start, at)
-    and day <= day_at(start) <= if step == 0 { day } else { day + @days }
+    and day <= day_at(start)
+    and is_within(day_at(start), if step == 0 { 0 } else { @days }, day)
 }
 
 // Whether the visitor really took these steps, in order and within the attempt's days.
@@ -79,7 +83,7 @@ spec fn is_as_good(one: Attempt, other: Attempt) -> Bool {
 }
 
 // Whether no way of taking the steps from that day on gets further, or as far from an earlier day.
-spec fn Trail.cannot_beat(self, day: Int, best: Attempt) -> Bool {
+spec fn Trail.cannot_beat(self, day: Date, best: Attempt) -> Bool {
   every other: Attempt {
     if other.day == day and other.times.size > 0 and @took(other) { is_as_good(best, other) }
   }
@@ -88,7 +92,7 @@ spec fn Trail.cannot_beat(self, day: Int, best: Attempt) -> Bool {
 // Whether this is the visitor's furthest attempt in the period, and of those the earliest. It has
 // no times if they made none.
 pub spec fn Trail.is_furthest(self, attempt: Attempt, period: Period) -> Bool {
-  @is_right(attempt) and is_day_of(period, attempt.day) and every day: Int {
+  @is_right(attempt) and is_day_of(period, attempt.day) and every day: Date {
     if is_day_of(period, day) { @cannot_beat(day, attempt) }
   }
 }

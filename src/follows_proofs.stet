@@ -29,9 +29,9 @@ spec fn count_returning(used: [Attempt], step: Int) -> Int {
 
 // Whether there is a day `days` after the period, and it's final with all those before it.
 spec fn are_final(history: History, period: Period, days: Int) -> Bool {
-  last = time.epoch_day(period.last) + days
-  last <= time.epoch_day(Date { year: 9999, month: 12, day: 31 }) and every day: Date {
-    if time.epoch_day(day) <= last { history.is_final(day) }
+  calendar_end = Date { year: 9999, month: 12, day: 31 }
+  time.epoch_day(period.last) + days <= time.epoch_day(calendar_end) and every day: Date {
+    if attempts.is_within(day, days, period.last) { history.is_final(day) }
   }
 }
 
@@ -133,7 +133,7 @@ pub proof fn final_figures_never_change(
   require then.is_valid(), now.is_valid(), first.figures.is_final, now.keeps_final_days(then)
   claim second.figures == first.figures
 
-  prove attempts.agree_through(then, now, time.epoch_day(period.last) + days)
+  prove attempts.agree_through(then, now, period.last, days)
 
   same_visitors(then, now, period, first, second)
   same_visitors(now, then, period, second, first)
@@ -207,7 +207,6 @@ proof fn same_visitors(
 ) {
   require are_visitors_of(first.counted, one, period),
     are_visitors_of(second.counted, other, period)
-  require second.misses_none(other, period),
-    attempts.agree_through(one, other, time.epoch_day(period.last))
+  require second.misses_none(other, period), attempts.agree_through(one, other, period.last, 0)
   claim every counted in first.counted { second.counted.has(counted) }
 }

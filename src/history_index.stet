@@ -10,13 +10,13 @@ pub fn History.each_visit(self, period: Period, read: fn(Visitor, Visit)) {
   }
 }
 
-// The index gives visits in this order: by the number of their day, and then by their key.
-pub type Place = (Int, Visitor, Moment)
+// The index gives visits in this order: by their day, and then by their key.
+pub type Place = (Date, Visitor, Moment)
 
 // A proof doesn't know which visits an index on disk gives, so that's checked here.
 pub fn checked_place(visitor: Visitor, visit: Visit, period: Period, previous: Place?) -> Place {
-  day = time.date(visit.start)
-  place: Place = (day.day_number(), visitor, visit.start)
+  day = visit.day()
+  place: Place = (day, visitor, visit.start)
   is_next = if previous is some(last) { last < place } else { true }
   if not (is_next and period.first <= day <= period.last) {
     panic("the index gives just the period's visits, in order")

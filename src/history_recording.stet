@@ -72,7 +72,7 @@ fn History.record(edit self, event: Event, edit nearby: Nearby?) -> Arrival {
 
   reaching = @visits_reaching(event.visitor, event.at, nearby)
   joined = visits.join(event.at, reaching)
-  day = time.date(joined.start)
+  day = joined.day()
   spec before = self
   prove if @is_valid() {
     @is_too_late(event.visitor, event.at) == @is_final(day) and every other: Date {

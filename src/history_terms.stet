@@ -148,7 +148,7 @@ pub spec fn is_visit_of(visitor: Visitor, visit: Visit, history: History, period
 
 pub spec fn place_of(counted: (Visitor, Visit)) -> Place {
   (visitor, visit) = counted
-  (time.epoch_day(time.date_of(visit.start)), visitor, visit.start)
+  (time.date_of(visit.start), visitor, visit.start)
 }
 
 pub spec fn are_visits_of(counted: [(Visitor, Visit)], history: History, period: Period) -> Bool {

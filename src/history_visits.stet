@@ -12,7 +12,7 @@ pub fn History.is_first_in(self, period: Period, visitor: Visitor, visit: Visit)
   }
 
   previous = @visit_before(visitor, visit.start) else return true
-  time.date(previous.start) < period.first
+  previous.day() < period.first
 }
 
 // Returns the visitor's first visit that started after this time and isn't left out.

@@ -3,3 +3,6 @@ import time { Date }
 
 // Both days are included.
 pub data Period { first: Date, last: Date } where first <= last
+
+// It's negative if `to` is the earlier day.
+pub fn days_between(from: Date, to: Date) -> Int { to.day_number() - from.day_number() }

@@ -1,4 +1,5 @@
 // A visit is a run of one visitor's events with no long silence in it.
+import time { Date }
 import ./names { EventName, Visitor }
 
 // The longest silence within a visit. The saved visits were formed with this value, so changing it
@@ -9,6 +10,8 @@ pub data Event { visitor: Visitor, at: Moment, name: EventName }
 
 // These are the times of its first and last events.
 pub data Visit { start: Moment, end: Moment } where start <= end
+
+pub fn Visit.day(self) -> Date { time.date(@start) }
 
 // Whether an event of the same visitor at this time belongs to the visit.
 pub fn Visit.reaches(self, at: Moment) -> Bool {
