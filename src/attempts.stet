@@ -4,11 +4,8 @@ part attempts_terms, attempts_proofs
 import time { Date }
 import ./history { History }
 import ./names { EventName, Visitor }
-import ./periods { Period, days_between }
+import ./periods { Days, Period, days_between }
 import ./visits { Visit }
-
-// How many days an attempt goes on for, after the one on which it starts.
-pub type Days = Int where 0 <= it <= 30
 
 // One with no times hasn't started, since none of its day's visits so far has had the first step.
 pub data Attempt {

@@ -6,24 +6,26 @@ pub proof fn more_time_gets_as_far(
   trail: Trail,
   period: Period,
   attempt: Attempt,
-  more: Int,
-  wider: Period,
+  more_days: Int,
+  wider_period: Period,
   other: Attempt,
 ) {
   require trail.is_furthest(attempt, period),
-    Trail { ..trail, days: more }.is_furthest(other, wider)
-  require trail.days <= more, wider.first <= period.first, period.last <= wider.last
+    Trail { ..trail, days: more_days }.is_furthest(other, wider_period)
+  require trail.days <= more_days,
+    wider_period.first <= period.first,
+    period.last <= wider_period.last
   claim attempt.times.size <= other.times.size
 
-  prove Trail { ..trail, days: more }.took(attempt)
-  prove is_day_of(wider, attempt.day)
+  prove Trail { ..trail, days: more_days }.took(attempt)
+  prove is_day_of(wider_period, attempt.day)
 }
 
 // Whether the two have the same visits until that many days after `last`, with the same events in
 // them.
 pub spec fn agree_through(one: History, other: History, last: Date, days: Int) -> Bool {
   every visitor: Visitor, start: Moment {
-    if is_within(day_at(start), days, last) {
+    if is_within(day_at(start), last, days) {
       one.shown_end(visitor, start) == other.shown_end(visitor, start)
         and every at: Moment, name: EventName {
           if one.shown_covers(visitor, start, at) {
@@ -79,7 +81,7 @@ proof fn step_is_within_days(trail: Trail, period: Period, attempt: Attempt, ste
   require is_day_of(period, attempt.day)
   claim every start: Moment {
     if trail.history.shown_covers(trail.visitor, start, attempt.times[step]) {
-      is_within(day_at(start), trail.days, period.last)
+      is_within(day_at(start), period.last, trail.days)
     }
   }
 }
@@ -144,7 +146,7 @@ spec fn Trail.is_searched(
 }
 
 spec fn Trail.reaches(self, attempt: Attempt, visit: Visit) -> Bool {
-  is_within(day_at(visit.start), if attempt.times.size == 0 { 0 } else { @days }, attempt.day)
+  is_within(day_at(visit.start), attempt.day, if attempt.times.size == 0 { 0 } else { @days })
 }
 
 // The state once the open attempts are just those that this visit counts for.
@@ -330,7 +332,7 @@ proof fn search_goes_on(
 
 proof fn search_ends(trail: Trail, period: Period, open: [Attempt], best: Attempt, next: Visit?) {
   require trail.is_searched(period, open, best, next), trail.days >= 0
-  require if next is some(visit) { not is_within(day_at(visit.start), trail.days, period.last) }
+  require if next is some(visit) { not is_within(day_at(visit.start), period.last, trail.days) }
 
   claim trail.is_furthest(best, period)
 

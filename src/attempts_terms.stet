@@ -11,7 +11,7 @@ pub spec fn day_at(start: Moment) -> Date { time.date_of(start) }
 pub spec fn is_day_of(period: Period, day: Date) -> Bool { period.first <= day <= period.last }
 
 // Whether `day` comes no more than that many days after `from`. Any earlier day does.
-pub spec fn is_within(day: Date, days: Int, from: Date) -> Bool {
+pub spec fn is_within(day: Date, from: Date, days: Int) -> Bool {
   time.epoch_day(day) <= time.epoch_day(from) + days
 }
 
@@ -37,7 +37,7 @@ spec fn Trail.offers(self, day: Date, step: Int, start: Moment, at: Moment) -> B
     and @history.counts(@visitor, at, @steps[step])
     and @history.shown_covers(@visitor, start, at)
     and day <= day_at(start)
-    and is_within(day_at(start), if step == 0 { 0 } else { @days }, day)
+    and is_within(day_at(start), day, if step == 0 { 0 } else { @days })
 }
 
 // Whether the visitor really took these steps, in order and within the attempt's days.

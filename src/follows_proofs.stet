@@ -31,7 +31,7 @@ spec fn count_returning(used: [Attempt], step: Int) -> Int {
 spec fn are_final(history: History, period: Period, days: Int) -> Bool {
   calendar_end = Date { year: 9999, month: 12, day: 31 }
   time.epoch_day(period.last) + days <= time.epoch_day(calendar_end) and every day: Date {
-    if attempts.is_within(day, days, period.last) { history.is_final(day) }
+    if attempts.is_within(day, period.last, days) { history.is_final(day) }
   }
 }
 
@@ -70,13 +70,14 @@ pub proof fn more_time_never_lowers_a_step(
   period: Period,
   days: Days,
   first: Follow,
-  wider: Period,
-  more: Days,
+  wider_period: Period,
+  more_days: Days,
   second: Follow,
 ) {
   require first.describes(history, steps, period, days)
-  require second.describes(history, steps, wider, more), second.misses_none(history, wider)
-  require days <= more, wider.first <= period.first, period.last <= wider.last
+  require second.describes(history, steps, wider_period, more_days),
+    second.misses_none(history, wider_period)
+  require days <= more_days, wider_period.first <= period.first, period.last <= wider_period.last
   claim first.figures.total <= second.figures.total
   claim every i in 0..steps.size {
     first.figures.steps[i].reached <= second.figures.steps[i].reached
@@ -95,8 +96,8 @@ pub proof fn more_time_never_lowers_a_step(
       Trail { history, steps, visitor: first.counted[i].0, days },
       period,
       first.attempts[i],
-      more,
-      wider,
+      more_days,
+      wider_period,
       second.attempts[j],
     )
   }

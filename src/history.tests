@@ -8,7 +8,7 @@ const midnight = minutes_per_day  // the first minute of the second day
 
 fn History.finalize_first_day(edit self) { @finalize(time.date(minute(0)), minute(midnight)) }
 
-type Day = Int where -2 <= it <= 2
+type DayNumber = Int where -2 <= it <= 2
 type Offset = Int where -5 <= it <= 5  // quarters of an hour from midnight
 
 // ## Forming visits
@@ -75,9 +75,9 @@ test "a batch saves and answers as its events would one at a time" (
 
 // The proofs about reports take this as given. Joining visits can move one to the day before.
 test "the index misses none of a period's visits" (
-  clicks: List<(Bool, Day, Offset)>,
-  one: Day,
-  other: Day,
+  clicks: List<(Bool, DayNumber, Offset)>,
+  one: DayNumber,
+  other: DayNumber,
 ) {
   var history = History()
   for (is_ann, day, offset) in clicks {

@@ -1,6 +1,6 @@
 // A slow model of the figures, which keeps one list of events and forms the visits afresh for each
-// question. Its times are in microseconds since 1970, and its days count from then too. It has to
-// stay independent of the code.
+// question. Its times are in microseconds since 1970, and a day is a number that counts from then
+// too, and not a Date. It has to stay independent of the code.
 import ./history { Arrival }
 import ./names { FunnelName }
 
@@ -120,7 +120,7 @@ fn attempt_on(day: Int, days: Int, visits: [List<Click>], steps: [Page]) -> List
   path
 }
 
-pub fn Model.follow(self, steps: [Page], days: Int, first: Int, last: Int) -> Text {
+pub fn Model.follow(self, steps: [Page], first: Int, last: Int, days: Int) -> Text {
   visits = visits_of(@shown())
   var paths = List<List<Click>>()
   for person in Person.all {
@@ -164,7 +164,7 @@ pub fn Model.late_report(self, steps: [Page], first: Int, last: Int) -> Text {
 // ## Inputs that cover several days, to the microsecond
 
 // Times before 1970 are negative, so they round the other way.
-pub type Day = Int where -2 <= it <= 2
+pub type DayNumber = Int where -2 <= it <= 2
 pub type HalfHours = Int where -3 <= it <= 3
 
 // These put a silence just over or under the limit, and a delay between two milliseconds.
@@ -178,7 +178,7 @@ pub table Nudge | micros: Int {
 }
 
 // A time near the midnight at which a day starts.
-pub data Spot { day: Day, half_hours: HalfHours, nudge: Nudge }
+pub data Spot { day: DayNumber, half_hours: HalfHours, nudge: Nudge }
 
 pub fn Spot.at(self) -> Int {
   one_day * @day + 30 * one_minute * @half_hours + @nudge.micros
@@ -197,7 +197,12 @@ pub fn Stay.clicks(self) -> List<Click> {
 
 pub type Spots = List<(Person, Spot, Page)> where it.size <= 24
 
-pub data LongRound { clicks: Spots, stay: Stay?, then_finalize: Day?, asked: (Day, Day) }
+pub data LongRound {
+  clicks: Spots,
+  stay: Stay?,
+  then_finalize: DayNumber?,
+  asked: (DayNumber, DayNumber),
+}
 
 pub fn LongRound.all_clicks(self) -> List<Click> {
   clicks = @clicks.map(((person, spot, page)) => Click { person, at: spot.at(), page })

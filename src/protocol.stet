@@ -1,9 +1,8 @@
 // Parses what clients send. README.md lists the commands.
 import time { Date }
-import ./attempts { Days }
 import ./funnels { Funnel, Steps }
 import ./names { EventName, FunnelName, Visitor }
-import ./periods { Period }
+import ./periods { Days, Period }
 import ./rejection { Rejection }
 import ./visits { Event }
 
@@ -18,7 +17,7 @@ pub type Request =
   | exclude(visitor: Visitor)
   | list_funnels
   | report(name: FunnelName, period: Period)
-  | follow(name: FunnelName, days: Days, period: Period)
+  | follow(name: FunnelName, period: Period, days: Days)
   | late(name: FunnelName, period: Period)
 
 // Why a batch was rejected. Its events count from 1.
@@ -42,7 +41,7 @@ pub fn parse_request(line: [u8]) -> Request {
     ["REPORT", name, ..] => :report(parse_funnel_name(name), parse_period(words[2..]))
     ["FOLLOW", name, word, ..] => {
       days = parse_days(word) else fail Rejection.args
-      :follow(parse_funnel_name(name), days, parse_period(words[3..]))
+      :follow(parse_funnel_name(name), parse_period(words[3..]), days)
     }
     ["LATE", name, ..] => :late(parse_funnel_name(name), parse_period(words[2..]))
     ["AUTH" | "DEFINE" | "FINALIZE" | "EXCLUDE" | "FUNNELS" | "REPORT" | "FOLLOW" | "LATE", ..] =>

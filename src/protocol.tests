@@ -31,7 +31,7 @@ expect parse_request("REPORT f 2026-03-02 2026-03-01") fails :day
 expect parse_request("REPORT f 2026-02-30") fails :day
 expect parse_request("REPORT f") fails :args
 
-expect parse_request("FOLLOW f 30 2026-03-01") is :follow("f", 30, _)
+expect parse_request("FOLLOW f 30 2026-03-01") is :follow("f", _, 30)
 expect parse_request("FOLLOW f 007 2026-03-01") == parse_request("FOLLOW f 7 2026-03-01 2026-03-01")
 
 expect parse_request(

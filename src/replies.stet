@@ -1,10 +1,9 @@
 // The text of the replies that say more than OK.
-import ./attempts { Days }
 import ./figures { Figures, StepFigures }
 import ./follows
 import ./history { Arrival, History, LateTally }
 import ./names { EventName, FunnelName }
-import ./periods { Period }
+import ./periods { Days, Period }
 import ./reports
 import ./state { State }
 
@@ -21,10 +20,10 @@ pub fn report(state: State, name: FunnelName, period: Period) -> Text {
   // The reply gives the figures of the funnel and the period that were asked for.
   claim succeeds == (state.funnels.row(name) is not none)
   claim if succeeds {
-    any reports.report(history, steps, days) returned made {
+    any reports.report(history, steps, read_period) returned made {
       identical(history, state.history)
         and state.funnels.row(name)?.steps == steps
-        and days == period
+        and read_period == period
         and result == figures_reply(made.figures, "visits")
     }
   }
@@ -33,14 +32,14 @@ pub fn report(state: State, name: FunnelName, period: Period) -> Text {
   figures_text(made.figures, "visits")
 }
 
-pub fn follow(state: State, name: FunnelName, days: Days, period: Period) -> Text {
+pub fn follow(state: State, name: FunnelName, period: Period, days: Days) -> Text {
   claim succeeds == (state.funnels.row(name) is not none)
   claim if succeeds {
-    any follows.follow(history, steps, over, more) returned made {
+    any follows.follow(history, steps, read_period, read_days) returned made {
       identical(history, state.history)
         and state.funnels.row(name)?.steps == steps
-        and over == period
-        and more == days
+        and read_period == period
+        and read_days == days
         and result == figures_reply(made.figures, "visitors")
     }
   }
@@ -73,10 +72,10 @@ fn step_text(step: StepFigures, unit: Str) -> Text {
 pub fn late(state: State, name: FunnelName, period: Period) -> Text {
   claim succeeds == (state.funnels.row(name) is not none)
   claim if succeeds {
-    any History.late_tally(history, steps, days) returned tally {
+    any History.late_tally(history, steps, read_period) returned tally {
       identical(history, state.history)
         and state.funnels.row(name)?.steps == steps
-        and days == period
+        and read_period == period
         and result == late_reply(steps, tally)
     }
   }

@@ -9,7 +9,8 @@ import ./visits { Event }
 
 // ## The real code
 
-fn days(first: Int, last: Int) -> Period {
+// The model's days are numbers, counted from 1970, and so are those in this file.
+fn period_of(first: Int, last: Int) -> Period {
   Period { first: Date.from_day_number(first), last: Date.from_day_number(last) }
 }
 
@@ -37,8 +38,8 @@ fn report_in_passes(state: State, name: FunnelName, period: Period) -> Text {
   figures_text(made.figures, "visits")
 }
 
-fn follow_in_passes(state: State, name: FunnelName, more: Days, period: Period) -> Text {
-  made = follows.follow(state.history, state.funnel(name).steps, period, more, room: 0)
+fn follow_in_passes(state: State, name: FunnelName, period: Period, days: Days) -> Text {
+  made = follows.follow(state.history, state.funnel(name).steps, period, days, room: 0)
   figures_text(made.figures, "visitors")
 }
 
@@ -56,9 +57,10 @@ fn NightClick.click(self) -> Click {
 }
 
 type Week = Int where 0 <= it <= 9
+type UpToThirty = Int where 0 <= it <= 30
 
 // The same click every day for a while, so that many attempts are open at once.
-data Habit { person: Person, page: Page, week: Week, spot: Spot, repeats: Days }
+data Habit { person: Person, page: Page, week: Week, spot: Spot, repeats: UpToThirty }
 
 type Habits = List<Habit> where it.size <= 12
 
@@ -88,19 +90,20 @@ fn Pair.exclude(edit self, person: Person) {
 
 fn Pair.compare(self, first: Int, last: Int) {
   for (name, steps) in model_funnels {
-    expect report(@state, name, days(first, last)) == @model.report(steps, first, last)
-    expect report_in_passes(@state, name, days(first, last)) == @model.report(steps, first, last)
-    expect late(@state, name, days(first, last)) == @model.late_report(steps, first, last)
+    expect report(@state, name, period_of(first, last)) == @model.report(steps, first, last)
+    expect report_in_passes(@state, name, period_of(first, last))
+      == @model.report(steps, first, last)
+    expect late(@state, name, period_of(first, last)) == @model.late_report(steps, first, last)
   }
 
-  for more in 0..=2 { @compare_follow(more, first, last) }
+  for days in 0..=2 { @compare_follow(first, last, days) }
 }
 
-fn Pair.compare_follow(self, more: Days, first: Int, last: Int) {
+fn Pair.compare_follow(self, first: Int, last: Int, days: Days) {
   for (name, steps) in model_funnels {
-    expected = @model.follow(steps, more, first, last)
-    expect follow(@state, name, more, days(first, last)) == expected
-    expect follow_in_passes(@state, name, more, days(first, last)) == expected
+    expected = @model.follow(steps, first, last, days)
+    expect follow(@state, name, period_of(first, last), days) == expected
+    expect follow_in_passes(@state, name, period_of(first, last), days) == expected
   }
 }
 
@@ -152,9 +155,9 @@ test "a visit that spans four days counts on the first, and so does what comes t
   pair.finalize(-1)
   pair.send([Click { person: :ann, at: 2 * one_day + 30 * one_minute + 998, page: :done }])
 
-  expect report(pair.state, "signup", days(-1, -1))
+  expect report(pair.state, "signup", period_of(-1, -1))
     == "OK 3 final visits=1\nland visits=1\nform visits=1 median_ms=172800000\ndone visits=0"
-  expect late(pair.state, "signup", days(-1, -1))
+  expect late(pair.state, "signup", period_of(-1, -1))
     == "OK 3 events=1\nland events=0\nform events=0\ndone events=1"
   for first in -2..=3 {
     for last in first..=3 { pair.compare(first, last) }
@@ -163,15 +166,15 @@ test "a visit that spans four days counts on the first, and so does what comes t
 
 test "FOLLOW agrees with the model, over two months" (
   habits: Habits,
-  more: Days,
-  first: Days,
-  length: Days,
+  first: UpToThirty,
+  length: UpToThirty,
+  days: Days,
 ) {
   set_time_limit(120s)
   var pair = Pair {}
   for habit in habits { pair.send(habit.clicks()) }
-  pair.compare_follow(more, first, first + length)
-  pair.compare_follow(30, -3, 40)
+  pair.compare_follow(first, first + length, days)
+  pair.compare_follow(-3, 40, 30)
 }
 
 // ## What must not change the figures
@@ -181,7 +184,8 @@ test "neither the order of arrivals nor repeats change the figures" (clicks: Lis
   for sent in clicks + clicks { _ = record(edit as_sent, sent.click()) }
   for sent in clicks.sorted_by(sent => sent.slot) { _ = record(edit in_order, sent.click()) }
   for day in 0..=1 {
-    expect report(as_sent, "signup", days(day, day)) == report(in_order, "signup", days(day, day))
+    expect report(as_sent, "signup", period_of(day, day))
+      == report(in_order, "signup", period_of(day, day))
   }
 }
 
@@ -192,14 +196,14 @@ test "nothing that arrives changes a final day's report" (
   var state = new_state()
   for sent in early { _ = record(edit state, sent.click()) }
   finalize(edit state, 0)
-  declared = report(state, "signup", days(0, 0))
+  declared = report(state, "signup", period_of(0, 0))
   for sent in later { _ = record(edit state, sent.click()) }
-  expect report(state, "signup", days(0, 0)) == declared
+  expect report(state, "signup", period_of(0, 0)) == declared
 }
 
 // What REPORT and FOLLOW say of the period.
-fn figures_of(state: State, period: Period, more: Days) -> List<Text> {
-  model_funnels.map(((name, _)) => report(state, name, period) + follow(state, name, more, period))
+fn figures_of(state: State, period: Period, days: Days) -> List<Text> {
+  model_funnels.map(((name, _)) => report(state, name, period) + follow(state, name, period, days))
 }
 
 test "the others are counted as if an excluded visitor had never come" (
@@ -215,7 +219,7 @@ test "the others are counted as if an excluded visitor had never come" (
     if sent.person is :ann { _ = record(edit just_ann, sent.click()) }
   }
 
-  for period in [days(0, 0), days(0, 1), days(1, 1)] {
+  for period in [period_of(0, 0), period_of(0, 1), period_of(1, 1)] {
     expect figures_of(both, period, 1) == figures_of(just_ann, period, 1)
   }
 }
@@ -225,7 +229,7 @@ test "no EXCLUDE changes a final reply, whether it's new or a repeat" (clicks: L
   for sent in clicks { _ = record(edit state, sent.click()) }
   state.history.exclude("bob")
   finalize(edit state, 0)
-  declared = figures_of(state, days(0, 0), 0)
+  declared = figures_of(state, period_of(0, 0), 0)
   for person in Person.all { state.history.exclude(person.name) }
-  expect figures_of(state, days(0, 0), 0) == declared
+  expect figures_of(state, period_of(0, 0), 0) == declared
 }

@@ -120,9 +120,9 @@ fn respond(edit connection: listener.Connection, edit role: Role, tokens: Tokens
       connection.reserve_memory(memory_per_report)
       read_for(edit connection, state => replies.report(state, name, period))
     }
-    :follow(name, days, period) => {
+    :follow(name, period, days) => {
       connection.reserve_memory(memory_per_report)
-      read_for(edit connection, state => replies.follow(state, name, days, period))
+      read_for(edit connection, state => replies.follow(state, name, period, days))
     }
     :late(name, period) => read_for(edit connection, state => replies.late(state, name, period))
   }

@@ -61,7 +61,7 @@ fn compare_with_model(rounds: LongRounds, exclusions: [(Person, RoundNumber)]) {
           expect send("team", "LATE {name} {period}") == model.late_report(steps, first, last)
           for days in 0..=2 {
             expect send("team", "FOLLOW {name} {days} {period}")
-              == model.follow(steps, days, first, last)
+              == model.follow(steps, first, last, days)
           }
         }
       }
