@@ -26,17 +26,16 @@ pub data BadEvent { reason: Rejection, number: Int }
 pub fn parse_request(line: [u8]) -> Request {
   text = line.utf8_lossy()
   words = text.words().list()
-
-  // A visitor's token that isn't UTF-8 is just a bad name, as it is in an event.
-  if line.utf8() is none and words.first() != "EXCLUDE" { fail Rejection.unknown }
-
   match words[..] {
+    // A visitor's token is judged as it is in an event, so one that isn't UTF-8 is a bad name.
+    ["EXCLUDE", visitor] => :exclude(parse_visitor(visitor))
+    ["EXCLUDE", ..] => fail Rejection.args
+    _ if line.utf8() is none => fail Rejection.unknown
     ["EVENTS", count] => :events(parse_batch_size(count) else fail Rejection.batch)
     ["EVENTS", ..] => fail Rejection.batch
     ["AUTH", token] => :sign_in(token)
     ["DEFINE", name, ..] => :define(parse_funnel_name(name), parse_funnel(words[2..]))
     ["FINALIZE", day] => :finalize(parse_day(day))
-    ["EXCLUDE", visitor] => :exclude(parse_visitor(visitor))
     ["FUNNELS"] => :list_funnels
     ["REPORT", name, ..] => :report(parse_funnel_name(name), parse_period(words[2..]))
     ["FOLLOW", name, word, ..] => {
@@ -44,7 +43,7 @@ pub fn parse_request(line: [u8]) -> Request {
       :follow(parse_funnel_name(name), parse_period(words[3..]), days)
     }
     ["LATE", name, ..] => :late(parse_funnel_name(name), parse_period(words[2..]))
-    ["AUTH" | "DEFINE" | "FINALIZE" | "EXCLUDE" | "FUNNELS" | "REPORT" | "FOLLOW" | "LATE", ..] =>
+    ["AUTH" | "DEFINE" | "FINALIZE" | "FUNNELS" | "REPORT" | "FOLLOW" | "LATE", ..] =>
       fail Rejection.args
     else => fail Rejection.unknown
   }

@@ -45,23 +45,38 @@ pub fn handle_connection(edit connection: listener.Connection, tokens: Tokens) {
   var role = Role.app
   loop {
     connection.mark_idle()  // A shutdown doesn't wait for a connection that is between requests.
-    reply = respond(edit connection, edit role, tokens) catch e {
-      match e {
-        listener.EndReason(reason) => fail reason
-        Rejection(:gone) => return  // It has been told already.
-        Rejection(reason) if reason.closes_connection() =>
-          return connection.send("ERR {reason.name}\n")
-        Rejection(reason) => "ERR {reason.name}"
-        BadEvent(bad) => "ERR {bad.reason.name} event={bad.number}"
-        error.Error(failure) => {
-          Log.line("can't use the store: {failure}")
-          "ERR down"
-        }
-      }
-    }
-
-    connection.send("{reply}\n")
+    answer_request(edit connection, edit role, tokens) catch HungUp(_) { return }
   }
+}
+
+fn answer_request(edit connection: listener.Connection, edit role: Role, tokens: Tokens) {
+  reply = respond(edit connection, edit role, tokens) catch e {
+    match e {
+      Rejection(reason) => return refuse(edit connection, reason)
+      BadEvent(bad) => return refuse(edit connection, bad.reason, " event={bad.number}")
+      error.Error(failure) => {
+        Log.line("can't use the store: {failure}")
+        return refuse(edit connection, :down)
+      }
+      listener.EndReason(reason) => fail reason
+      HungUp(ended) => fail ended
+    }
+  }
+
+  connection.send("{reply}\n")
+}
+
+// The server has sent its last reply on this connection.
+type HungUp {}
+
+// Tells the client why. If that reason closes the connection, it then hangs up and fails.
+fn refuse(edit connection: listener.Connection, reason: Rejection, detail: Str = "") {
+  connection.send(reason.reply(detail))
+  if not reason.closes_connection { return }
+
+  connection.flush()
+  Net.shutdown(connection.socket)
+  fail HungUp {}
 }
 
 // Reads a request and carries it out.
@@ -154,11 +169,8 @@ fn watch_reader(edit connection: listener.Connection) {
   if tasks.sleep(time_after_close) is not :woke { return }
 
   // A read that's waiting behind long ones only ends when its turn comes. So this doesn't wait for
-  // it to tell the reader, or to give up the memory that was reserved, which `send` does.
-  connection.send("ERR {Rejection.gone.name}\n")
-  connection.flush()
-  Net.shutdown(connection.socket)
-  fail Rejection.gone
+  // it to tell the reader, or to give up the memory that was reserved, which sending does.
+  refuse(edit connection, :gone)
 }
 
 // The store ends a read that's in the way of its upkeep, as when it compacts its files. The read
@@ -231,10 +243,11 @@ fn read_batch(edit connection: listener.Connection, count: BatchSize) -> List<Ev
   events
 }
 
+// The listener closes these connections itself, and this is the last that they're told.
 pub fn send_goodbye(socket: net.Conn, reason: listener.EndReason) {
   match reason {
-    :full => _ = Net.write(socket, "ERR busy\n")
-    :too_long => _ = Net.write(socket, "ERR long\n")
+    :full => _ = Net.write(socket, Rejection.busy.reply())
+    :too_long => _ = Net.write(socket, Rejection.long.reply())
     :draining | :idle | :stopped(_) | :closed | :aborted => {}
   }
 }

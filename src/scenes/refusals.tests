@@ -1,6 +1,7 @@
-// Malformed requests, and whether the connection outlives them.
-import server/scenarios { write_bytes }
+// Requests that are refused, and whether the connection outlives them.
+import server/scenarios { set_disk_fault, write_bytes }
 import /src/main { send, team_token, with_server }
+import /src/rejection { Rejection }
 
 with scenarios
 
@@ -43,5 +44,34 @@ test "a stranger's request is parsed before it's denied, and only ERR unknown cl
       reply = write_bytes("stranger", request, 1s)
       expect reply.bytes() == "ERR {reason}\n" and reply.is_closed() == (reason == "unknown")
     }
+  })
+}
+
+// Of the rest, `denied` is tested above, and `full` and `gone` by the scripts. No scene can cause
+// `busy`, since its address is local and its memory has no limit.
+const refused_requests: List<(Rejection, Text)> = [
+  (:unknown, "HELLO"),
+  (:long, "f".repeat(5_000)),
+  (:batch, "EVENTS 0"),
+  (:args, "FUNNELS f"),
+  (:name, "EXCLUDE é"),
+  (:time, "EVENTS 1\nann noon land"),
+  (:day, "FINALIZE today"),
+  (:steps, "DEFINE g a a"),
+  (:token, "AUTH guess"),
+  (:missing, "REPORT g 2020-03-01"),
+  (:exists, "DEFINE f b"),
+  (:early, "FINALIZE 9999-12-31"),
+  (:down, "DEFINE g a"),
+]
+
+test "a refusal closes the connection if the table says so, and only then" {
+  (reason, request) = each(refused_requests)
+  with_server(() => {
+    expect send("team", "DEFINE f a") == "OK"
+    if reason is :down { set_disk_fault(:full) }
+    reply = write_bytes("team", "{request}\n", 10s)
+    expect reply.bytes() == reason.reply(if reason is :time { " event=1" } else { "" })
+    expect reply.is_closed() == reason.closes_connection
   })
 }
