@@ -1,14 +1,14 @@
 // Checks that the built server can report on a day whose delays wouldn't all fit in its memory.
 // Under `stet test` it takes over a minute, so it isn't in test/. README.md says how to run it.
-import exec
-import settings
-import /test/client { expect_reply, midnight, send_batch, start_server }
+import /test/support/client { expect_reply, send_batch }
+import /test/support/program { free_port, start_server, stop_server }
+import /test/support/visitors { midnight }
 
 const step_count = 32
 const visit_count = 32_000
 
 fn main() {
-  port = settings.port("PORT") else panic("PORT isn't set")
+  port = free_port()
   server = start_server(port, "32M")
   steps = List.filled_by(step_count, i => "step{i}")
   expect_reply(port, "DEFINE long {steps.join(" ")}", ["OK"])
@@ -31,5 +31,5 @@ fn main() {
   }
 
   expect_reply(port, "FOLLOW long 30 2020-03-01", follow)
-  if exec.stop(server, :term, 10s) is not :exited(0) { panic("the server didn't stop cleanly") }
+  stop_server(server)
 }

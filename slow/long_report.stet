@@ -1,11 +1,10 @@
 // Checks that the built server finishes long reports while the store compacts its files, which it
 // does a minute after it starts. This takes some minutes. README.md says how to run it.
-import exec
-import settings
 import tasks
-import /test/client {
-  expect_reply, save_signups, signups_report, start_server, while_an_app_writes,
-}
+import /test/support/apps { while_an_app_writes }
+import /test/support/client { expect_reply }
+import /test/support/program { free_port, start_server, stop_server }
+import /test/support/visitors { save_signups, signups_report }
 
 const follow: List<Text> = [
   "OK 3 provisional visitors=2000000",
@@ -15,10 +14,10 @@ const follow: List<Text> = [
 ]
 
 fn main() {
-  port = settings.port("PORT") else panic("PORT isn't set")
+  port = free_port()
   first = start_server(port, "1G")
   save_signups(port, 2_000, "2026-03-20")
-  if exec.stop(first, :term, 10s) is not :exited(0) { panic("the server didn't stop cleanly") }
+  stop_server(first)
 
   second = start_server(port, "1G")
   started = Clock.monotonic()
@@ -32,5 +31,5 @@ fn main() {
     })
   })
 
-  if exec.stop(second, :term, 10s) is not :exited(0) { panic("the server didn't stop cleanly") }
+  stop_server(second)
 }

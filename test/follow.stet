@@ -1,10 +1,11 @@
 // Checks that the built server can follow many visitors, or one with many visits, in little memory.
 // It then excludes many, and checks that they stay out after a crash.
-import exec
 import net
-import settings
 import tasks
-import ./client { check_apps_pass_a_report, expect_reply, midnight, send_batch, start_server }
+import ./support/apps { check_apps_pass_a_report }
+import ./support/client { expect_reply, send_batch }
+import ./support/program { free_port, kill_server, start_server, stop_server }
+import ./support/visitors { midnight }
 
 // With 32 steps, there isn't room for all of a step's delays, so the median takes a second pass.
 fn check_many_returns(port: net.Port, steps: [Text]) {
@@ -64,7 +65,7 @@ fn check_endless_returns(port: net.Port, steps: [Text]) {
 }
 
 fn main() {
-  port = settings.port("PORT") else panic("PORT isn't set")
+  port = free_port()
   server = start_server(port, "32M")
   steps = List.filled_by(32, i => "step{i}")
   expect_reply(port, "DEFINE long {steps.join(" ")}", ["OK"])
@@ -72,9 +73,9 @@ fn main() {
   check_endless_returns(port, steps)
   check_apps_pass_a_report(port, "FOLLOW long 30 2021-03-01 9999-12-31")
   exclude_many(port)
-  _ = exec.stop(server, :kill, 10s)
+  kill_server(server)
 
   second = start_server(port, "32M")
   check_many_exclusions(port)
-  if exec.stop(second, :term, 10s) is not :exited(0) { panic("the server didn't stop cleanly") }
+  stop_server(second)
 }

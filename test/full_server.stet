@@ -1,9 +1,8 @@
 // Checks that connections which do nothing can't shut others out of the built server.
-import exec
 import net
-import settings
 import tasks
-import ./client { expect_reply, sign_in, start_server }
+import ./support/client { expect_reply, sign_in }
+import ./support/program { free_port, start_server, stop_server }
 
 const event = "ann 2020-03-01T10:00:00Z land"
 
@@ -22,9 +21,9 @@ fn check_crowd(port: net.Port, opening: Str) {
 }
 
 fn main() {
-  port = settings.port("PORT") else panic("PORT isn't set")
+  port = free_port()
   server = start_server(port, "128M")
   check_crowd(port, "EVENTS 1\n{event}\n")
   check_crowd(port, "EVENTS 2\n{event}\n")
-  if exec.stop(server, :term, 10s) is not :exited(0) { panic("the server didn't stop cleanly") }
+  stop_server(server)
 }

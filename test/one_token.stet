@@ -1,21 +1,16 @@
 // Checks that one token's events can't make the built server's batches slow, since every app would
 // wait for them.
-import exec
 import net
 import random
-import settings
 import time
-import ./client { expect_reply, start_server }
+import ./support/client { expect_reply, send_events }
+import ./support/program { free_port, start_server, stop_server }
 
 const april = time.Date { year: 2026, month: 4, day: 1 }.start_of_day()
 
-fn time_of_batch(port: net.Port, events: [Text], kind: Str) -> Duration {
-  receipt = ["accepted", "late", "repeated"].map(
-    name => "{name}={if name == kind { events.size } else { 0 }}"
-  )
-  request = "EVENTS {events.size}\n{events.join("\n")}"
+fn time_of_batch(port: net.Port, events: [Text], outcome: Str) -> Duration {
   started = Clock.monotonic()
-  expect_reply(port, request, ["OK {receipt.join(" ")}"])
+  send_events(port, events, outcome)
   Clock.monotonic() - started
 }
 
@@ -27,10 +22,10 @@ fn time_of_ordinary_batch(port: net.Port) -> Duration {
 
 // A busy machine can slow any batch. So one counts as slow only beside an ordinary batch that's
 // sent right after it, and it takes three in a row to fail.
-fn send_quickly(port: net.Port, visitor: Str, times: [Moment], kind: Str = "accepted") {
+fn send_quickly(port: net.Port, visitor: Str, times: [Moment], outcome: Str = "accepted") {
   var ordinary = time_of_ordinary_batch(port), slow_batches = 0
   for batch in times.chunks(1_000) {
-    taken = time_of_batch(port, batch.map(at => "{visitor} {at} land"), kind)
+    taken = time_of_batch(port, batch.map(at => "{visitor} {at} land"), outcome)
     if taken > ordinary * 10 { ordinary = time_of_ordinary_batch(port) }
     slow_batches = if taken > ordinary * 10 { slow_batches + 1 } else { 0 }
     if slow_batches == 3 {
@@ -96,10 +91,10 @@ fn check_shuffled_year(port: net.Port) {
 }
 
 fn main() {
-  port = settings.port("PORT") else panic("PORT isn't set")
+  port = free_port()
   server = start_server(port, "1G")
   expect_reply(port, "DEFINE signup land form done", ["OK"])
   check_orders(port)
   check_shuffled_year(port)
-  if exec.stop(server, :term, 10s) is not :exited(0) { panic("the server didn't stop cleanly") }
+  stop_server(server)
 }

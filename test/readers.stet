@@ -2,13 +2,12 @@
 import exec
 import io
 import net
-import settings
 import tasks
 import server/listener
-import ./client {
-  expect_lines, expect_reply, save_signups, sign_in, signups_report, start_server, token,
-  while_an_app_writes,
-}
+import ./support/apps { while_an_app_writes }
+import ./support/client { expect_lines, expect_reply, send_events, sign_in }
+import ./support/program { free_port, start_server, stop_server, token }
+import ./support/visitors { save_signups, signups_report }
 
 const report = "REPORT signup 2026-03-20"
 const follow = "FOLLOW signup 1 2026-03-20"
@@ -75,15 +74,13 @@ fn expect_closed(edit connection: listener.Connection) {
 }
 
 fn check_short_script(port: net.Port) {
-  events = """
-    EVENTS 5
-    g 2026-03-10T09:00:00Z land
-    g 2026-03-10T09:04:00Z form
-    h 2026-03-10T10:00:00Z land
-    h 2026-03-10T10:06:00Z form
-    i 2026-03-10T15:00:00Z land
-    """
-  expect_reply(port, events, ["OK accepted=5 late=0 repeated=0"])
+  send_events(port, [
+    "g 2026-03-10T09:00:00Z land",
+    "g 2026-03-10T09:04:00Z form",
+    "h 2026-03-10T10:00:00Z land",
+    "h 2026-03-10T10:06:00Z form",
+    "i 2026-03-10T15:00:00Z land",
+  ])
 
   socket = net.connect("127.0.0.1", port)
   var script = start_script(socket, "REPORT signup 2026-03-10\nLATE signup 2026-03-10")
@@ -98,7 +95,7 @@ fn save_late_events(port: net.Port) {
   expect_reply(port, "FINALIZE 2026-03-19", ["OK"])
   for batch in 0..100 {
     lines = List.filled_by(1_000, i => "v{batch * 1_000 + i} 2026-03-19T10:00:00Z land")
-    expect_reply(port, "EVENTS 1000\n{lines.join("\n")}", ["OK accepted=0 late=1000 repeated=0"])
+    send_events(port, lines, "late")
   }
 }
 
@@ -148,15 +145,15 @@ fn check_shutdown(server: exec.Child, port: net.Port, alone: Duration) {
   var scripts = sockets.map(socket => start_script(socket, report))
   Net.shutdown(sockets[0])
   _ = tasks.sleep(500ms)
-  if exec.stop(server, :term, 10s) is not :exited(0) { panic("the server didn't stop cleanly") }
+  stop_server(server)
   for edit script in scripts { expect_lines(edit script, ["OK team", "ERR down"]) }
 }
 
 fn main() {
-  port = settings.port("PORT") else panic("PORT isn't set")
+  port = free_port()
   first = start_server(port, "4G")
   save_signups(port, 100, "2026-03-20")
-  if exec.stop(first, :term, 10s) is not :exited(0) { panic("the server didn't stop cleanly") }
+  stop_server(first)
 
   server = start_server(port, "4G")
   while_an_app_writes(port, "2026-03-21", () => expect_reply(port, report, signups_report(100_000)))

@@ -1,10 +1,11 @@
 // Checks the built server for what a simulation can't show: real sockets, the largest requests, and
 // memory. It's run in an empty folder, with the program's path in PROGRAM and a free port in PORT.
-import exec
 import net
-import settings
 import tasks
-import ./client { check_apps_pass_a_report, expect_reply, midnight, send_batch, start_server }
+import ./support/apps { check_apps_pass_a_report }
+import ./support/client { expect_reply, send_batch }
+import ./support/program { free_port, kill_server, start_server, stop_server }
+import ./support/visitors { midnight }
 
 fn longest_word(number: Int) -> Text { number.zero_pad(64) }
 
@@ -61,16 +62,16 @@ fn check_most_funnels(port: net.Port) {
 }
 
 fn main() {
-  port = settings.port("PORT") else panic("PORT isn't set")
+  port = free_port()
   first = start_server(port, "128M")
   send_many_visits(port)
   check_many_visits(port)
-  _ = exec.stop(first, :kill, 10s)
+  kill_server(first)
 
   second = start_server(port, "128M")
   check_endless_visit(port)
   check_apps_pass_a_report(port, "REPORT longest 2020-03-01 2020-03-02")
   check_most_funnels(port)
   check_many_visits(port)
-  if exec.stop(second, :term, 10s) is not :exited(0) { panic("the server didn't stop cleanly") }
+  stop_server(second)
 }
