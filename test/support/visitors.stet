@@ -24,3 +24,14 @@ pub fn signups_report(count: Int) -> List<Text> {
     "done visits={count} median_ms=120000",
   ]
 }
+
+// Saves 5,000 visitors, who each take `step0` at `midnight`. Visitor number n comes back for
+// `step1` after 30 days and n milliseconds.
+pub fn save_returning_visitors(port: net.Port) {
+  for batch in 0..10 {
+    send_batch(port, batch, i => {
+      (visitor, step) = (i / 2, i % 2)
+      "visitor{visitor} {midnight + (24h * 30 + 1ms * visitor) * step} step{step}"
+    })
+  }
+}

@@ -1,9 +1,10 @@
-// Checks the built server for what a simulation can't show: real sockets, the largest requests, and
-// memory. It's run in an empty folder, with the program's path in PROGRAM and a free port in PORT.
+// Checks that the built server takes the largest batches, visit and list of funnels in little
+// memory, and that final figures survive a crash.
 import net
 import tasks
 import ./support/apps { check_apps_pass_a_report }
 import ./support/client { expect_reply, send_batch }
+import ./support/long_funnel
 import ./support/program { free_port, kill_server, start_server, stop_server }
 import ./support/visitors { midnight }
 
@@ -38,12 +39,8 @@ fn check_endless_visit(port: net.Port) {
     send_batch(port, batch, i => "{longest_word(0)} {midnight + 24h + 1s * i} {steps[i % 32]}")
   }
 
-  var report: List<Text> = ["OK 32 provisional visits=1", "{steps[0]} visits=1"]
-  for step in steps[1..] { report.push("{step} visits=1 median_ms=1000") }
-  expect_reply(port, "REPORT longest 2020-03-02", report)
-
-  var follow: List<Text> = ["OK 32 provisional visitors=1", "{steps[0]} visitors=1"]
-  for step in steps[1..] { follow.push("{step} visitors=1 returned=0 median_ms=1000") }
+  expect_reply(port, "REPORT longest 2020-03-02", long_funnel.report(1, median: 1s, names: steps))
+  follow = long_funnel.follow(1, returned: 0, median: 1s, names: steps)
   expect_reply(port, "FOLLOW longest 30 2020-03-02", follow)
 }
 
