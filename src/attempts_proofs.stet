@@ -18,7 +18,6 @@ pub proof fn more_time_gets_as_far(
   claim attempt.times.size <= other.times.size
 
   prove Trail { ..trail, days: more_days }.took(attempt)
-  prove is_day_of(wider_period, attempt.day)
 }
 
 // Whether the two have the same visits until that many days after `last`, with the same events in

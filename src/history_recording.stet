@@ -79,7 +79,6 @@ fn History.record(edit self, event: Event, edit nearby: Nearby?) -> Arrival {
       @would_count_on(other, event.visitor, event.at) == (other == day)
     }
   } by {
-    prove @would_form(event.visitor, event.at, joined)
     joined_visit_gives_the_day(self, event, joined)
   }
 
@@ -92,14 +91,12 @@ fn History.record(edit self, event: Event, edit nearby: Nearby?) -> Arrival {
   @replace_visits(event.visitor, reaching, joined)
   @events.insert(key, Seen {})
   prove if before.is_valid() { @is_valid() and @keeps_final_days(before) } by {
-    prove before.would_form(event.visitor, event.at, joined)
-    prove @joins_visits(before, event, joined)
-    prove @adds_event(before, event)
+    // There's one lemma for each rule that has to be kept.
     joining_keeps_visits_apart(before, self, event, joined)
     joining_keeps_events_in_visits(before, self, event, joined)
     joining_keeps_visits_unbroken(before, self, event, joined)
-    joining_keeps_final_days(before, self, event, joined)
     joining_keeps_late_events_in_place(before, self, event, joined)
+    joining_keeps_final_days(before, self, event, joined)
   }
 
   :accepted
