@@ -3,12 +3,12 @@ part follows_proofs
 
 import time { Date }
 import ./attempts { Attempt, Trail }
-import ./tallies { Tally }
 import ./figures { Figures }
 import ./history { History, Place, are_visits_of, checked_place, place_of }
 import ./medians { Room }
 import ./names { EventName, Visitor }
 import ./periods { Days, Period }
+import ./tallies { Tally }
 import ./visits { Visit }
 
 pub data Follow {

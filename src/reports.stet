@@ -3,12 +3,12 @@
 part reports_proofs
 
 import time { Date }
-import ./tallies { Tally }
 import ./figures { Figures }
 import ./history { History, Place, are_visits_of, checked_place, is_visit_of, place_of }
 import ./medians { Room }
 import ./names { EventName, Visitor }
 import ./periods { Period }
+import ./tallies { Tally }
 import ./visits { Visit }
 
 pub data Report {
